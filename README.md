@@ -1,0 +1,3 @@
+# drafts
+
+Compares two drafts of a long report, word by word. SPEC.md describes it.

@@ -17,6 +17,19 @@ pub fn Draft.word(self, position: Size) -> [u8] {
   @text[@words[position].start..@words[position].end]
 }
 
+// The white space before the word at `position`. One past the last word, it's what ends the draft.
+pub fn Draft.spacing(self, position: Size) -> [u8] {
+  @text[@spacing_start(position)..@spacing_end(position)]
+}
+
+pub fn Draft.spacing_start(self, position: Size) -> Size {
+  if position == 0 { 0 } else { @words[position - 1].end }
+}
+
+pub fn Draft.spacing_end(self, position: Size) -> Size {
+  if position == @words.size { @text.size } else { @words[position].start }
+}
+
 // Stands for a word's spelling, so that comparing two words is comparing two numbers.
 pub type WordId = u32
 

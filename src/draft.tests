@@ -1,6 +1,7 @@
-test "a draft's words leave out the spacing" {
+test "a draft is its words and the spacing around them" {
   draft = Draft.split("\tOne,  two.\n")
   expect draft.words.size == 2 and draft.word(0) == "One," and draft.word(1) == "two."
+  expect draft.spacing(0) == "\t" and draft.spacing(1) == "  " and draft.spacing(2) == "\n"
 }
 
 test "words share an id when they have the same bytes, in either draft" {

@@ -7,6 +7,7 @@
 // either side of that point are then solved in the same way.
 import ./alignment { Alignment }
 import ./draft { WordId }
+import ./ends { common_head, common_tail }
 
 // Keeps as many words as possible.
 pub fn align(before: [WordId], after: [WordId]) -> Alignment {
@@ -47,21 +48,6 @@ fn keep_run(from: Point, count: Size, edit alignment: Alignment) {
     alignment.before.push(from.x + i)
     alignment.after.push(from.y + i)
   }
-}
-
-fn common_head(a: [WordId], b: [WordId]) -> Size {
-  var count: Size = 0
-  while count < a.size and count < b.size and a[count] == b[count] { count += 1 }
-  count
-}
-
-fn common_tail(a: [WordId], b: [WordId]) -> Size {
-  var count: Size = 0
-  while count < a.size and count < b.size and a[a.size - 1 - count] == b[b.size - 1 - count] {
-    count += 1
-  }
-
-  count
 }
 
 // Returns a point on a cheapest path that has half of the path's edits on each side. Neither list

@@ -1,0 +1,53 @@
+import ./draft { word_ids }
+import ./myers
+import ./samples { Fragment, joined }
+
+fn aligned(before: Draft, after: Draft) -> Alignment {
+  (before_ids, after_ids) = word_ids(before, after)
+  myers.align(before_ids, after_ids)
+}
+
+fn described(before_text: Str, after_text: Str) -> Text {
+  before = Draft.split(before_text)
+  after = Draft.split(after_text)
+  found = pieces(before, after, aligned(before, after))
+  found.map(piece => "{piece.change.name}({piece.text.utf8_lossy()})").join(" ")
+}
+
+test described {
+  "", ""               => ""
+  "a b\n", "a b\n"     => "kept(a b\n)"
+  "", "a\n"            => "inserted(a\n)"
+  "a cat b", "a cap b" => "kept(a ) deleted(cat) inserted(cap) kept( b)"
+  "a b", "a x y b"     => "kept(a ) inserted(x y ) kept(b)"
+  "a x\nb", "a\nb"     => "kept(a) deleted( x) kept(\nb)"
+  "a b", "a\nb"        => "kept(a) deleted( ) inserted(\n) kept(b)"
+  "a\n", "a"           => "kept(a) deleted(\n)"
+}
+
+fn words_in(found: [Piece], change: Change) -> Int {
+  found.sum(piece => if piece.change == change { Draft.split(piece.text).words.size } else { 0 })
+}
+
+test "the edits turn the first draft into the second, and hold just the changed words" (
+  xs: List<Fragment>,
+  ys: List<Fragment>,
+) {
+  before_text = joined(xs)
+  after_text = joined(ys)
+  before = Draft.split(before_text)
+  after = Draft.split(after_text)
+  alignment = aligned(before, after)
+  found = pieces(before, after, alignment)
+
+  var unread = before_text[..], applied = List<u8>()
+  for piece in found {
+    if piece.change != :inserted { unread = try unread.strip_prefix(piece.text) }
+    if piece.change != :deleted { applied.extend(piece.text) }
+  }
+
+  expect unread.is_empty() and applied == after_text
+  expect words_in(found, :kept) == alignment.before.size
+  expect words_in(found, :deleted) == before.words.size - alignment.before.size
+  expect words_in(found, :inserted) == after.words.size - alignment.after.size
+}

@@ -1,0 +1,24 @@
+// Generated text seldom has spaces or repeated words in it, so tests build drafts from these.
+pub table Fragment | bytes: [u8] {
+  the              | "The "
+  dog              | "dog "
+  ran              | "ran. "
+  comma            | "so, "
+  letter           | "a"
+  space            | " "
+  line             | "\n"
+  windows_line     | "\r\n"
+  zero             | "\x00"
+  latin_1          | pound_in_latin_1
+  backslash        | `\`
+  open_square      | "["
+  close_square     | "]"
+  open_curly       | `{`
+  close_curly      | `}`
+  minus            | "-"
+  plus             | "+"
+}
+
+const pound_in_latin_1: [u8] = [0xa3]
+
+pub fn joined(fragments: [Fragment]) -> List<u8> { fragments.flat_map(fragment => fragment.bytes) }

@@ -1,0 +1,36 @@
+// These tests run the real main, with the real C module, on a simulated machine.
+import server/scenarios { CommandResult, run_command, start_command, write_file }
+
+fn with_drafts(before: [u8], after: [u8], scene: fn()) {
+  scenarios.run(main, autostart: false, () => {
+    write_file("first", before)
+    write_file("second", after)
+    scene()
+  })
+}
+
+test "it prints the marked-up text and the counts" with scenarios {
+  with_drafts("The tenant pays rent.\n", "The landlord pays no rent.\n", () => {
+    expect run_command("first second") == CommandResult {
+      stdout: `The [-tenant-]{+landlord+} pays {+no +}rent.` + "\n",
+      stderr: "1 word deleted, 2 inserted.\n",
+    }
+  })
+}
+
+test "a draft that can't be read, or isn't named, exits with 2" with scenarios {
+  with_drafts("a", "b", () => {
+    missing = CommandResult { exit_code: 2, stderr: "drafts: \"x\": no such file or folder\n" }
+    expect run_command("x second") == missing
+    expect run_command("first x") == missing
+    expect run_command("first").exit_code == 2
+  })
+}
+
+test "output that's lost exits with 3" with scenarios {
+  with_drafts("a", "b", () => {
+    process = start_command("first second")
+    process.close_output()
+    expect process.wait_for_exit(1m) == 3
+  })
+}

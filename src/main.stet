@@ -4,6 +4,7 @@
 import cli
 import io
 import ./comparison { Counts, compare }
+import ./confirm { Verdict, confirm }
 import ./draft { Draft }
 import ./markup { marked_up }
 
@@ -15,11 +16,21 @@ data Options {
 
 Options is cli.Cli { before as "BEFORE", after as "AFTER" }
 
+const exit_counts_differ = 1
 const exit_unreadable = 2
 const exit_output_lost = 3
 
 fn describe(counts: Counts) -> Text {
   "{counts.deleted.with_noun("word", "words")} deleted, {counts.inserted.with_commas()} inserted"
+}
+
+fn explain(verdict: Verdict) -> Text {
+  match verdict {
+    :agrees => "The old comparer agrees."
+    :disagrees(counts) => "The old comparer disagrees, which is a bug: it has {describe(counts)}."
+    :too_long => "Not confirmed: the drafts are too long for the old comparer."
+    :out_of_memory => "Not confirmed: the old comparer ran out of memory."
+  }
 }
 
 fn main() -> u8 {
@@ -38,6 +49,7 @@ fn main() -> u8 {
     return io.report(exit_output_lost, "drafts: the output is incomplete: {e}")
   }
 
-  io.print_error("{describe(found.counts)}.")
-  0
+  verdict = confirm(before, after, found.counts)
+  io.print_error("{describe(found.counts)}. {explain(verdict)}")
+  if verdict is :disagrees(_) { exit_counts_differ } else { 0 }
 }

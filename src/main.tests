@@ -1,5 +1,6 @@
 // These tests run the real main, with the real C module, on a simulated machine.
 import server/scenarios { CommandResult, run_command, start_command, write_file }
+import ./old_comparer { ChangedWords, OldComparer }
 
 fn with_drafts(before: [u8], after: [u8], scene: fn()) {
   scenarios.run(main, autostart: false, () => {
@@ -13,7 +14,30 @@ test "it prints the marked-up text and the counts" with scenarios {
   with_drafts("The tenant pays rent.\n", "The landlord pays no rent.\n", () => {
     expect run_command("first second") == CommandResult {
       stdout: `The [-tenant-]{+landlord+} pays {+no +}rent.` + "\n",
-      stderr: "1 word deleted, 2 inserted.\n",
+      stderr: "1 word deleted, 2 inserted. The old comparer agrees.\n",
+    }
+  })
+}
+
+test "drafts that are too long for the old table are still compared" with scenarios {
+  shared_text = "word ".repeat(5000)
+  with_drafts(shared_text, "New " + shared_text, () => {
+    expect run_command("first second") == CommandResult {
+      stdout: `{+New +}` + shared_text,
+      stderr: "0 words deleted, 1 inserted. "
+        + "Not confirmed: the drafts are too long for the old comparer.\n",
+    }
+  })
+}
+
+test "counts that differ exit with 1" with scenarios {
+  OldComparer.compare.answer_next(ChangedWords { deleted: [], inserted: [] })
+  with_drafts("a", "b", () => {
+    expect run_command("first second") == CommandResult {
+      exit_code: 1,
+      stdout: `[-a-]{+b+}`,
+      stderr: "1 word deleted, 1 inserted. "
+        + "The old comparer disagrees, which is a bug: it has 0 words deleted, 0 inserted.\n",
     }
   })
 }

@@ -1,0 +1,21 @@
+// Checks the new method's counts against the old table's, when the drafts are small enough for it.
+import ./comparison { Counts }
+import ./draft { Draft }
+import ./old_comparer { OldComparer }
+
+const max_table_bytes = 64 << 20
+const bytes_per_cell = 4
+
+pub type Verdict = agrees | disagrees(Counts) | too_long | out_of_memory
+
+pub fn confirm(before: Draft, after: Draft, counts: Counts) -> Verdict {
+  if not fits_old_table(before.words.size, after.words.size) { return :too_long }
+
+  changed = OldComparer.compare(before.text, after.text) catch _ { return :out_of_memory }
+  old_counts = Counts { deleted: changed.deleted.size, inserted: changed.inserted.size }
+  if old_counts == counts { :agrees } else { :disagrees(old_counts) }
+}
+
+fn fits_old_table(before_words: Size, after_words: Size) -> Bool {
+  before_words + 1 <= max_table_bytes / bytes_per_cell / (after_words + 1)
+}

@@ -1,7 +1,10 @@
 // Compares two drafts, from their words to the edits.
+import ./alignment { changed_gaps }
+import ./boundaries { boundaries }
 import ./draft { Draft, word_ids }
 import ./edits { Piece }
 import ./myers
+import ./slide { Prose, slide }
 
 // How many words a method deletes and inserts.
 pub data Counts { deleted: Size, inserted: Size }
@@ -10,7 +13,17 @@ pub data Comparison { pieces: List<Piece>, counts: Counts }
 
 pub fn compare(before: Draft, after: Draft) -> Comparison {
   (before_ids, after_ids) = word_ids(before, after)
-  alignment = myers.align(before_ids, after_ids)
+  var alignment = myers.align(before_ids, after_ids)
+
+  insertions = changed_gaps(alignment.after, after_ids.size)
+  slide(
+    Prose { words: before_ids, boundaries: boundaries(before) },
+    edit alignment.before,
+    insertions,
+  )
+  deletions = changed_gaps(alignment.before, before_ids.size)
+  slide(Prose { words: after_ids, boundaries: boundaries(after) }, edit alignment.after, deletions)
+
   kept = alignment.before.size
   Comparison {
     pieces: edits.pieces(before, after, alignment),

@@ -1,0 +1,39 @@
+import ./markup { marked_up }
+
+fn marked(before: Str, after: Str) -> Text {
+  marked_up(compare(Draft.split(before), Draft.split(after)).pieces).utf8_lossy()
+}
+
+test "a new sentence reads as a whole one" {
+  expect marked("The dog ran.", "The bird flew. The dog ran.") == `{+The bird flew. +}The dog ran.`
+  expect marked("We won. It is done.", "We won. It is late. It is done.")
+    == `We won. {+It is late. +}It is done.`
+  expect marked("A tax rose. Z", "B tax rose. Rent rose. Y")
+    == `[-A-]{+B+} tax rose. [-Z-]{+Rent rose. Y+}`
+  expect marked("Dr. Jones left.", "Dr. Smith came. Dr. Jones left.")
+    == `{+Dr. Smith came. +}Dr. Jones left.`
+}
+
+test "so does a deleted one" {
+  expect marked("The bird flew. The dog ran.", "The dog ran.") == `[-The bird flew. -]The dog ran.`
+}
+
+test "a clause, a list's item or a paragraph is marked whole" {
+  expect marked("Yes, we saw, we won.", "Yes, we came, we saw, we won.")
+    == `Yes, {+we came, +}we saw, we won.`
+  expect marked("- figs\n- pears\n", "- figs\n- plums\n- pears\n")
+    == "- figs\n\{+- plums\n+}- pears\n"
+  expect marked("Hi.\n\nOK. Bye.", "Hi.\n\nOK. Wait.\n\nOK. Bye.")
+    == "Hi.\n\n\{+OK. Wait.\n\n+}OK. Bye."
+}
+
+test "scraps of one sentence are joined" {
+  expect marked("The dog ran. X", "The bird saw a dog fly. The dog ran. Y")
+    == `{+The bird saw a dog fly. +}The dog ran. [-X-]{+Y+}`
+}
+
+test "a replacement stays together, unless a whole sentence is to be had" {
+  expect marked("a good long day", "a long long day") == `a [-good-]{+long+} long day`
+  expect marked("The old dog ran.", "The bird flew. The dog ran.")
+    == `{+The bird flew. +}The [-old -]dog ran.`
+}

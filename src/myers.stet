@@ -56,7 +56,7 @@ fn halfway_point(a: [WordId], b: [WordId]) -> Point {
   // The search from the far corner is the same search on the reversed words.
   reversed_a = a.reversed()
   reversed_b = b.reversed()
-  var forward = Frontier.new(a.size, b.size), backward = Frontier.new(a.size, b.size)
+  var forward = Frontier {}, backward = Frontier {}
 
   // The number of edits is odd just when the total of the sizes is, which tells whose turn it will
   // be when the searches meet.
@@ -70,49 +70,63 @@ fn halfway_point(a: [WordId], b: [WordId]) -> Point {
 }
 
 // How far a search has got with the edits that it has spent. The point (x, y) is on the diagonal
-// numbered x - y + height + 1, so the grid's diagonals are 1 to width + height + 1, and there's a
-// spare one at each end.
-type Frontier {
-  furthest_x: List<Int>,
-  // The search is on every second diagonal from `low` to `high`.
-  low: Int,
-  high: Int,
-}
+// x - y, and a search is on every second one: `furthest_x[i]` is for the diagonal `low + 2 * i`.
+type Frontier { furthest_x: List<u32> = [0], low: Int = 0 }
 
-const unreached = -1
+fn Frontier.high(self) -> Int { @low + 2 * (@furthest_x.size - 1) }
 
-fn Frontier.new(width: Size, height: Size) -> Frontier {
-  var furthest_x = List.filled(width + height + 3, unreached)
-  furthest_x[height + 1] = 0
-  Frontier { furthest_x, low: height + 1, high: height + 1 }
-}
+fn Frontier.x_on(self, diagonal: Int) -> Int { @furthest_x[(diagonal - @low) / 2] }
 
-// Spends one more edit on each diagonal, and then passes all the words that match.
+// Spends one more edit, which takes the search one diagonal further on each side.
 fn Frontier.advance(edit self, a: [WordId], b: [WordId]) {
-  @low = if @low > 1 { @low - 1 } else { @low + 1 }
-  @high = if @high < a.size + b.size + 1 { @high + 1 } else { @high - 1 }
+  @furthest_x.push(0)
+  @low -= 1
+  spend_edit(edit @furthest_x, @low, a, b)
 
-  for diagonal in @low..=@high by 2 {
-    var x = max(@furthest_x[diagonal - 1] + 1, @furthest_x[diagonal + 1])
-    var y = x - diagonal + b.size + 1
-    while x < a.size and y < b.size and a[x] == b[y] {
+  // Dropping the diagonals that miss the grid keeps it quick when one draft is far shorter.
+  if @high() > a.size { _ = @furthest_x.pop() }
+  if @low < -b.size {
+    _ = @furthest_x.remove(0)
+    @low += 2
+  }
+}
+
+// Nearly all of the time goes here. Each diagonal is entered from the better of its neighbors,
+// which were in its own place and the one before, and then followed for as long as the words match.
+fn spend_edit(edit furthest_x: [u32], low: Int, a: [WordId], b: [WordId]) {
+  require -(1 << 48) <= low <= 1 << 48  // This spares the loop its overflow guards.
+
+  var after_deletion = 0
+  for i in 0..furthest_x.size {
+    after_insertion = Int(furthest_x[i])
+    var x = max(after_deletion, after_insertion)
+    var y = x - (low + 2 * i)
+    while x < a.size and 0 <= y < b.size and a[x] == b[y] {
       x += 1
       y += 1
     }
 
-    @furthest_x[diagonal] = x
+    furthest_x[i] = u32(x)
+    after_deletion = after_insertion + 1
   }
 }
 
 // Returns a point of this search that the search from the far corner has reached or passed.
 fn Frontier.meeting(self, backward: Frontier, width: Size, height: Size) -> Point? {
-  mirror = width + height + 2  // Our diagonal d is the other search's `mirror - d`.
-  for diagonal in max(@low, mirror - backward.high)..=min(@high, mirror - backward.low) by 2 {
-    x = @furthest_x[diagonal]
-    if x + backward.furthest_x[mirror - diagonal] >= width {
-      return Point { x, y: x - diagonal + height + 1 }
-    }
+  if largest(@furthest_x) + largest(backward.furthest_x) < width { return none }
+
+  mirror = width - height  // Our diagonal d is the other search's `mirror - d`.
+  for diagonal in max(@low, mirror - backward.high())..=min(@high(), mirror - backward.low) by 2 {
+    x = @x_on(diagonal)
+    if x + backward.x_on(mirror - diagonal) >= width { return Point { x, y: x - diagonal } }
   }
 
   none
+}
+
+// This is vectorized, so it rules out a meeting much faster than a look at each diagonal does.
+simd fn largest(xs: [u32]) -> Int {
+  var top: u32 = 0
+  for x in xs { top = max(top, x) }
+  top
 }

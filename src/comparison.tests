@@ -37,3 +37,12 @@ test "a replacement stays together, unless a whole sentence is to be had" {
   expect marked("The old dog ran.", "The bird flew. The dog ran.")
     == `{+The bird flew. +}The [-old -]dog ran.`
 }
+
+test "a new sentence is told apart from an edit to the one beside it" {
+  expect marked("The dog ran.", "The bird flew. The old dog ran.")
+    == `{+The bird flew. +}The {+old +}dog ran.`
+  expect marked("The dog ran.", "The bird flew. The fox ran.")
+    == `{+The bird flew. +}The [-dog-]{+fox+} ran.`
+  expect marked("It is now done. Lunch is done.", "It is done.")
+    == `It is [-now -]done.[- Lunch is done.-]`
+}

@@ -10,9 +10,19 @@ import ./draft { WordId }
 // A draft as this module sees it. `boundaries[i]` comes before `words[i]`.
 pub data Prose { words: [WordId], boundaries: [Boundary] } where boundaries.size == words.size + 1
 
-// Slides each of one draft's runs of changed words. `is_changed_opposite` says which gaps have a
-// change in the other draft.
+// Moves one draft's changed words. `is_changed_opposite` says which gaps have a change in the
+// other.
 pub fn slide(prose: Prose, edit kept: [Size], is_changed_opposite: [Bool]) {
+  slide_runs(prose, edit kept, is_changed_opposite)
+
+  // This comes last, because sliding would join the parts again.
+  for gap in 0..kept.size + 1 {
+    detach_leading_sentences(prose, edit kept, gap)
+    detach_trailing_sentences(prose, edit kept, gap)
+  }
+}
+
+fn slide_runs(prose: Prose, edit kept: [Size], is_changed_opposite: [Bool]) {
   require is_changed_opposite.size == kept.size + 1
 
   var gap: Size = 0
@@ -55,6 +65,44 @@ fn settle(prose: Prose, edit kept: [Size], start: Size, is_changed_opposite: [Bo
   last_tried
 }
 
+// A new sentence can be tangled with an edit to the next, so that the run can't slide. This turns
+// `The {+bird flew. The old +}dog ran.` into `{+The bird flew. +}The {+old +}dog ran.`
+fn detach_leading_sentences(prose: Prose, edit kept: [Size], gap: Size) {
+  run = prose.run(kept, gap)
+  if run.size() == 0 or prose.starts_sentence(run.first) { return }
+
+  var count: Size = 0  // The kept words from the start of their sentence up to the run.
+  while not prose.starts_sentence(run.first - count) {
+    if count == gap or kept[gap - count - 1] != run.first - count - 1 { return }
+    count += 1
+  }
+
+  for position in reverse run.first..run.next - count + 1 {
+    if prose.starts_sentence(position) and keep_at(prose, edit kept, gap - count, count, position) {
+      return
+    }
+  }
+}
+
+// The same for an edit to the sentence before. This turns `It is {+now done. Lunch is +}done.` into
+// `It is {+now +}done.{+ Lunch is done.+}`
+fn detach_trailing_sentences(prose: Prose, edit kept: [Size], gap: Size) {
+  run = prose.run(kept, gap)
+  if run.size() == 0 or prose.starts_sentence(run.next) { return }
+
+  var count: Size = 0  // The kept words from the run up to the end of their sentence.
+  while not prose.starts_sentence(run.next + count) {
+    if gap + count == kept.size or kept[gap + count] != run.next + count { return }
+    count += 1
+  }
+
+  for position in run.first..run.next - count + 1 {
+    if prose.starts_sentence(position + count) and keep_at(prose, edit kept, gap, count, position) {
+      return
+    }
+  }
+}
+
 // How well a run reads in one place. An earlier field outweighs the later ones.
 data Rating { is_whole_sentences: Bool, is_replacement: Bool, edge_strength: Int }
 
@@ -77,16 +125,21 @@ fn Prose.run(self, kept: [Size], gap: Size) -> Run { run_in_gap(kept, gap, @word
 // If a run starts with the word that follows it, keeps that first one instead, which moves the run
 // into the next gap.
 fn move_forward(prose: Prose, edit kept: [Size], gap: Size) -> Bool {
-  run = prose.run(kept, gap)
-  if gap == kept.size or prose.words[run.first] != prose.words[run.next] { return false }
-  kept[gap] = run.first
-  true
+  gap < kept.size and keep_at(prose, edit kept, gap, 1, prose.run(kept, gap).first)
 }
 
 // The reverse of move_forward.
 fn move_back(prose: Prose, edit kept: [Size], gap: Size) -> Bool {
-  run = prose.run(kept, gap)
-  if gap == 0 or prose.words[run.first - 1] != prose.words[run.next - 1] { return false }
-  kept[gap - 1] = run.next - 1
+  gap > 0 and keep_at(prose, edit kept, gap - 1, 1, prose.run(kept, gap).next - 1)
+}
+
+// Moves the `count` kept words after `gap` to `position`, if the draft has the same words there.
+// This is the only function that changes what's kept.
+fn keep_at(prose: Prose, edit kept: [Size], gap: Size, count: Size, position: Size) -> Bool {
+  for i in 0..count {
+    if prose.words[position + i] != prose.words[kept[gap + i]] { return false }
+  }
+
+  for i in 0..count { kept[gap + i] = position + i }
   true
 }

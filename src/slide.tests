@@ -7,7 +7,9 @@ fn run_count(kept: [Size], prose: Prose) -> Int {
   count
 }
 
-test "sliding any choice of words keeps the same words, in no more runs" (tokens: List<Token>) {
+test "any choice of words keeps the same ones, and only detaching adds a run" (
+  tokens: List<Token>,
+) {
   words = tokens.map(token => WordId(token.word))
   boundaries = tokens.map(token => token.boundary) + [Boundary.paragraph]
   prose = Prose { words, boundaries }
@@ -23,5 +25,8 @@ test "sliding any choice of words keeps the same words, in no more runs" (tokens
   slide(prose, edit kept, opposite)
   expect every k in 1..kept.size { kept[k - 1] < kept[k] }
   expect kept.map(at => words[at]) == original.map(at => words[at])
-  expect run_count(kept, prose) <= run_count(original, prose)
+
+  var slid = copy original
+  slide_runs(prose, edit slid, opposite)
+  expect run_count(slid, prose) <= run_count(original, prose)
 }

@@ -54,3 +54,12 @@ fn shared_spacing(a: GapText, b: GapText) -> (Size, Size) {
   left = min(a.text.size, b.text.size) - head
   (head, min(common_tail(a.last_spacing, b.last_spacing), left))
 }
+
+// Shows the second draft's spacing with no marks, so that only words stand out. The first draft's
+// spacing can't be rebuilt from the result.
+pub fn without_spacing_changes(pieces: [Piece]) -> List<Piece> {
+  pieces.filter_map(piece => {
+    if not piece.text.all(byte => byte is '\t'..='\r' | ' ') { return piece }
+    if piece.change == :deleted { none } else { Piece { change: :kept, text: piece.text } }
+  })
+}

@@ -51,3 +51,19 @@ test "the edits turn the first draft into the second, and hold just the changed 
   expect words_in(found, :deleted) == before.words.size - alignment.before.size
   expect words_in(found, :inserted) == after.words.size - alignment.after.size
 }
+
+test "without spacing changes, the words and the second draft are as they were" (
+  xs: List<Fragment>,
+  ys: List<Fragment>,
+) {
+  before_text = joined(xs)
+  after_text = joined(ys)
+  before = Draft.split(before_text)
+  after = Draft.split(after_text)
+  exact = pieces(before, after, aligned(before, after))
+  quiet = without_spacing_changes(exact)
+
+  expect quiet.filter(piece => piece.change != :deleted).flat_map(piece => piece.text) == after_text
+  expect quiet.filter(piece => piece.change != :kept)
+    == exact.filter(piece => piece.change != :kept and Draft.split(piece.text).words.size > 0)
+}

@@ -1,4 +1,4 @@
-// drafts BEFORE AFTER
+// drafts [--words-only] BEFORE AFTER
 //
 // Prints the marked-up text on standard output, and the counts on standard error.
 import cli
@@ -6,12 +6,14 @@ import io
 import ./comparison { Counts, compare }
 import ./confirm { Verdict, confirm }
 import ./draft { Draft }
+import ./edits { without_spacing_changes }
 import ./markup { marked_up }
 
 // Compares two drafts word by word, and marks what was [-deleted-] and {+inserted+}.
 data Options {
   before: cli.File,  // the first draft
   after: cli.File,   // the second draft
+  words_only: Bool,  // don't mark changes of spacing, such as rewrapped lines
 }
 
 Options is cli.Cli { before as "BEFORE", after as "AFTER" }
@@ -45,7 +47,8 @@ fn main() -> u8 {
   before = Draft.split(before_text)
   after = Draft.split(after_text)
   found = compare(before, after)
-  io.write_stdout(marked_up(found.pieces)) catch e {
+  pieces = if options.words_only { without_spacing_changes(found.pieces) } else { found.pieces }
+  io.write_stdout(marked_up(pieces)) catch e {
     return io.report(exit_output_lost, "drafts: the output is incomplete: {e}")
   }
 

@@ -19,6 +19,13 @@ test "it prints the marked-up text and the counts" with scenarios {
   })
 }
 
+test "rewrapped lines are marked, unless only words are wanted" with scenarios {
+  with_drafts("one two\nsix", "one\ntwo ten", () => {
+    expect run_command("first second").stdout == "one[- -]\{+\n+}two[-\nsix-]\{+ ten+}"
+    expect run_command("--words-only first second").stdout == "one\ntwo[-\nsix-]\{+ ten+}"
+  })
+}
+
 test "drafts that are too long for the old table are still compared" with scenarios {
   shared_text = "word ".repeat(5000)
   with_drafts(shared_text, "New " + shared_text, () => {

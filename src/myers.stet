@@ -83,9 +83,10 @@ fn Frontier.advance(edit self, a: [WordId], b: [WordId]) {
   @low -= 1
   spend_edit(edit @furthest_x, @low, a, b)
 
-  // Dropping the diagonals that miss the grid keeps it quick when one draft is far shorter.
-  if @high() > a.size { _ = @furthest_x.pop() }
-  if @low < -b.size {
+  // A search that steps off the grid had already reached its edge, and following that edge is
+  // cheaper than any path from here. Dropping these keeps it quick when one draft is far shorter.
+  while @x_on(@high()) > a.size { _ = @furthest_x.pop() }
+  while @x_on(@low) - @low > b.size {
     _ = @furthest_x.remove(0)
     @low += 2
   }

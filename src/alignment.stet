@@ -1,6 +1,23 @@
+import ./draft { WordId }
+
 // Which words a comparison keeps. The word at `before[k]` in the first draft is kept as the one at
 // `after[k]` in the second. The first draft's other words are deleted, and the second's inserted.
 pub data Alignment { before: List<Size> = [], after: List<Size> = [] }
+
+// The kept words are the same in both drafts, and in the same order.
+pub spec fn Alignment.is_valid(self, before: [WordId], after: [WordId]) -> Bool {
+  @before.size == @after.size
+    and is_selection(@before, before.size)
+    and is_selection(@after, after.size)
+    and every k in 0..@before.size { before[@before[k]] == after[@after[k]] }
+}
+
+// The positions rise, and are all below `limit`.
+pub spec fn is_selection(kept: [Size], limit: Int) -> Bool {
+  (every k in 0..kept.size { kept[k] < limit }) and every k in 0..kept.size {
+    every j in 0..k { kept[j] < kept[k] }
+  }
+}
 
 // The changed words between two kept ones, from the position `first` up to `next`. It may be empty.
 pub data Run { first: Size, next: Size }

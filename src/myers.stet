@@ -11,6 +11,8 @@ import ./ends { common_head, common_tail }
 
 // Keeps as many words as possible.
 pub fn align(before: [WordId], after: [WordId]) -> Alignment {
+  claim result.is_valid(before, after)
+
   var alignment = Alignment {}
   corner = Point { x: before.size, y: after.size }
   align_between(before, after, Point { x: 0, y: 0 }, corner, edit alignment)
@@ -18,6 +20,18 @@ pub fn align(before: [WordId], after: [WordId]) -> Alignment {
 }
 
 data Point { x: Size, y: Size }
+
+// The alignment is valid, and keeps nothing at or past `limit`.
+spec fn is_valid_up_to(
+  alignment: Alignment,
+  before: [WordId],
+  after: [WordId],
+  limit: Point,
+) -> Bool {
+  alignment.is_valid(before, after) and every k in 0..alignment.before.size {
+    alignment.before[k] < limit.x and alignment.after[k] < limit.y
+  }
+}
 
 // Each level of the recursion halves the number of edits, so it's never deep.
 fn align_between(
@@ -27,12 +41,16 @@ fn align_between(
   to: Point,
   edit alignment: Alignment,
 ) {
+  proved require is_valid_up_to(alignment, before, after, from)
+  claim is_valid_up_to(alignment, before, after, to)
+
   head = common_head(before[from.x..to.x], after[from.y..to.y])
   start = Point { x: from.x + head, y: from.y + head }
   tail = common_tail(before[start.x..to.x], after[start.y..to.y])
   end = Point { x: to.x - tail, y: to.y - tail }
 
   keep_run(from, head, edit alignment)
+  prove is_valid_up_to(alignment, before, after, start)
   if start.x < end.x and start.y < end.y {
     offset = halfway_point(before[start.x..end.x], after[start.y..end.y])
     middle = Point { x: start.x + offset.x, y: start.y + offset.y }
@@ -40,6 +58,8 @@ fn align_between(
     align_between(before, after, middle, end, edit alignment)
   }
 
+  prove is_valid_up_to(alignment, before, after, end)
+  prove every i in 0..tail { before[end.x + i] == after[end.y + i] }
   keep_run(end, tail, edit alignment)
 }
 

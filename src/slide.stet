@@ -3,16 +3,26 @@
 //
 // Every move keeps a word at another place where the draft has that same word. The kept positions
 // are passed as a slice, which can't grow or shrink, so no move can change how many are kept.
-import ./alignment { Run, run_in_gap }
+import ./alignment { Run, is_selection, run_in_gap }
 import ./boundaries { Boundary }
 import ./draft { WordId }
 
 // A draft as this module sees it. `boundaries[i]` comes before `words[i]`.
 pub data Prose { words: [WordId], boundaries: [Boundary] } where boundaries.size == words.size + 1
 
+// `now` selects the same words as `was`, in the same order, and so just as many.
+pub spec fn keeps_same_words(words: [WordId], was: [Size], now: [Size]) -> Bool {
+  now.size == was.size
+    and is_selection(now, words.size)
+    and every k in 0..now.size { words[now[k]] == words[was[k]] }
+}
+
 // Moves one draft's changed words. `is_changed_opposite` says which gaps have a change in the
 // other.
 pub fn slide(prose: Prose, edit kept: [Size], is_changed_opposite: [Bool]) {
+  proved require is_selection(kept, prose.words.size)
+  claim keeps_same_words(prose.words, old kept, kept)
+
   slide_runs(prose, edit kept, is_changed_opposite)
 
   // This comes last, because sliding would join the parts again.
@@ -23,7 +33,9 @@ pub fn slide(prose: Prose, edit kept: [Size], is_changed_opposite: [Bool]) {
 }
 
 fn slide_runs(prose: Prose, edit kept: [Size], is_changed_opposite: [Bool]) {
+  proved require is_selection(kept, prose.words.size)
   require is_changed_opposite.size == kept.size + 1
+  claim keeps_same_words(prose.words, old kept, kept)
 
   var gap: Size = 0
   while gap <= kept.size {
@@ -40,6 +52,9 @@ fn slide_runs(prose: Prose, edit kept: [Size], is_changed_opposite: [Bool]) {
 // a run to all the others that it can slide into, and leaves it as early as it can go, in the gap
 // that's returned.
 fn gather(prose: Prose, edit kept: [Size], start: Size) -> Size {
+  proved require is_selection(kept, prose.words.size)
+  claim keeps_same_words(prose.words, old kept, kept)
+
   var gap = start
   loop {
     size = prose.run(kept, gap).size()
@@ -52,6 +67,9 @@ fn gather(prose: Prose, edit kept: [Size], start: Size) -> Size {
 // Tries a gathered run in each place that it can take, and leaves it in the best, or the last of
 // those that tie. Returns the last gap that it tried.
 fn settle(prose: Prose, edit kept: [Size], start: Size, is_changed_opposite: [Bool]) -> Size {
+  proved require is_selection(kept, prose.words.size)
+  claim keeps_same_words(prose.words, old kept, kept)
+
   var gap = start, best_gap = start
   var best = prose.rating(prose.run(kept, gap), is_changed_opposite[gap])
   while move_forward(prose, edit kept, gap) {
@@ -68,6 +86,9 @@ fn settle(prose: Prose, edit kept: [Size], start: Size, is_changed_opposite: [Bo
 // A new sentence can be tangled with an edit to the next, so that the run can't slide. This turns
 // `The {+bird flew. The old +}dog ran.` into `{+The bird flew. +}The {+old +}dog ran.`
 fn detach_leading_sentences(prose: Prose, edit kept: [Size], gap: Size) {
+  proved require is_selection(kept, prose.words.size)
+  claim keeps_same_words(prose.words, old kept, kept)
+
   run = prose.run(kept, gap)
   if run.size() == 0 or prose.starts_sentence(run.first) { return }
 
@@ -87,6 +108,9 @@ fn detach_leading_sentences(prose: Prose, edit kept: [Size], gap: Size) {
 // The same for an edit to the sentence before. This turns `It is {+now done. Lunch is +}done.` into
 // `It is {+now +}done.{+ Lunch is done.+}`
 fn detach_trailing_sentences(prose: Prose, edit kept: [Size], gap: Size) {
+  proved require is_selection(kept, prose.words.size)
+  claim keeps_same_words(prose.words, old kept, kept)
+
   run = prose.run(kept, gap)
   if run.size() == 0 or prose.starts_sentence(run.next) { return }
 
@@ -125,17 +149,29 @@ fn Prose.run(self, kept: [Size], gap: Size) -> Run { run_in_gap(kept, gap, @word
 // If a run starts with the word that follows it, keeps that first one instead, which moves the run
 // into the next gap.
 fn move_forward(prose: Prose, edit kept: [Size], gap: Size) -> Bool {
+  proved require is_selection(kept, prose.words.size)
+  claim keeps_same_words(prose.words, old kept, kept)
+
   gap < kept.size and keep_at(prose, edit kept, gap, 1, prose.run(kept, gap).first)
 }
 
 // The reverse of move_forward.
 fn move_back(prose: Prose, edit kept: [Size], gap: Size) -> Bool {
+  proved require is_selection(kept, prose.words.size)
+  claim keeps_same_words(prose.words, old kept, kept)
+
   gap > 0 and keep_at(prose, edit kept, gap - 1, 1, prose.run(kept, gap).next - 1)
 }
 
 // Moves the `count` kept words after `gap` to `position`, if the draft has the same words there.
 // This is the only function that changes what's kept.
 fn keep_at(prose: Prose, edit kept: [Size], gap: Size, count: Size, position: Size) -> Bool {
+  proved require is_selection(kept, prose.words.size) and gap + count <= kept.size
+  proved require gap == 0 or kept[gap - 1] < position
+  proved require position + count
+    <= if gap + count == kept.size { prose.words.size } else { kept[gap + count] }
+  claim keeps_same_words(prose.words, old kept, kept)
+
   for i in 0..count {
     if prose.words[position + i] != prose.words[kept[gap + i]] { return false }
   }

@@ -2,7 +2,7 @@
 import ./alignment { changed_gaps }
 import ./boundaries { boundaries }
 import ./draft { Draft, word_ids }
-import ./edits { Piece }
+import ./edits { Piece, text_without }
 import ./myers
 import ./slide { Prose, slide }
 
@@ -12,6 +12,9 @@ pub data Counts { deleted: Size, inserted: Size }
 pub data Comparison { pieces: List<Piece>, counts: Counts }
 
 pub fn compare(before: Draft, after: Draft) -> Comparison {
+  claim text_without(result.pieces, :inserted) == before.text
+  claim text_without(result.pieces, :deleted) == after.text
+
   (before_ids, after_ids) = word_ids(before, after)
   var alignment = myers.align(before_ids, after_ids)
 

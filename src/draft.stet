@@ -35,12 +35,34 @@ pub type WordId = u32
 
 // Returns each draft's words as ids. Two words share an id when they have the same bytes.
 pub fn word_ids(before: Draft, after: Draft) -> (List<WordId>, List<WordId>) {
+  claim result.0.size == before.words.size and result.1.size == after.words.size
+  claim every i in 0..before.words.size {
+    every j in 0..after.words.size {
+      (result.0[i] == result.1[j]) == (before.word(i) == after.word(j))
+    }
+  }
+
   var known = Map<List<u8>, WordId>()
   before_ids = before.ids(edit known)
   (before_ids, after.ids(edit known))
 }
 
+// Each known word's id is its own, and is below the next one to be given out.
+spec fn has_distinct_ids(known: Map<List<u8>, WordId>) -> Bool {
+  (every _, id in known { id < known.size }) and every a, a_id in known {
+    every b, b_id in known {
+      if a_id == b_id { a == b }
+    }
+  }
+}
+
 fn Draft.ids(self, edit known: Map<List<u8>, WordId>) -> List<WordId> {
+  proved require has_distinct_ids(known)
+  claim has_distinct_ids(known)
+  claim every word, id in old known { known.get(word) == id }
+  claim result.size == @words.size
+  claim every i in 0..result.size { known.get(@word(i)) == result[i] }
+
   var ids = List<WordId>()
   for position in 0..@words.size {
     ids.push(known.get_or_insert(@word(position), WordId(known.size)))

@@ -1,16 +1,42 @@
 // Turns an alignment of words into edits of bytes, which cover the spacing too.
-import ./alignment { Alignment, run_in_gap }
+import ./alignment { Alignment, is_selection, run_in_gap }
 import ./draft { Draft }
 import ./ends { common_head, common_tail }
 
 pub type Change = kept | deleted | inserted
 pub data Piece { change: Change, text: [u8] }
 
+// Leaving out the insertions gives the text that the edits apply to. Leaving out the deletions
+// gives the result of applying them.
+pub spec fn text_without(pieces: [Piece], skipped: Change) -> [u8] {
+  pieces.flat_map(piece => if piece.change == skipped { [] } else { piece.text })
+}
+
+// The kept words have the same bytes in both drafts, and are in the same order.
+spec fn lines_up(alignment: Alignment, before: Draft, after: Draft) -> Bool {
+  alignment.before.size == alignment.after.size
+    and is_selection(alignment.before, before.words.size)
+    and is_selection(alignment.after, after.words.size)
+    and every k in 0..alignment.before.size {
+      before.word(alignment.before[k]) == after.word(alignment.after[k])
+    }
+}
+
 // Cuts the drafts into the text that's kept, deleted and inserted, in reading order.
 pub fn pieces(before: Draft, after: Draft, alignment: Alignment) -> List<Piece> {
+  proved require lines_up(alignment, before, after)
+  claim text_without(result, :inserted) == before.text
+  claim text_without(result, :deleted) == after.text
+
   var pieces = List<Piece>()
   var done: Size = 0  // The pieces so far cover this many bytes of the first draft.
   for gap in 0..alignment.before.size + 1 {
+    invariant done <= covered(before, alignment.before, gap)
+    invariant text_without(pieces, :inserted) == before.text[..done]
+    invariant text_without(pieces, :deleted)
+        + before.text[done..covered(before, alignment.before, gap)]
+      == after.text[..covered(after, alignment.after, gap)]
+
     old_gap = gap_text(before, alignment.before, gap)
     new_gap = gap_text(after, alignment.after, gap)
     if old_gap.text == new_gap.text { continue }
@@ -26,8 +52,24 @@ pub fn pieces(before: Draft, after: Draft, alignment: Alignment) -> List<Piece> 
   pieces
 }
 
+// Where a gap starts in the text. Past the last gap, it's the end of the text.
+spec fn covered(draft: Draft, kept: [Size], gap: Int) -> Int {
+  if gap == 0 {
+    0
+  } else if gap > kept.size {
+    draft.text.size
+  } else {
+    draft.words[kept[gap - 1]].end
+  }
+}
+
 fn add(edit pieces: List<Piece>, change: Change, text: [u8]) {
   from text
+
+  claim every skipped: Change {
+    text_without(pieces, skipped)
+      == text_without(old pieces, skipped) + if change == skipped { [] } else { text }
+  }
 
   if not text.is_empty() { pieces.push(Piece { change, text }) }
 }
@@ -58,6 +100,8 @@ fn shared_spacing(a: GapText, b: GapText) -> (Size, Size) {
 // Shows the second draft's spacing with no marks, so that only words stand out. The first draft's
 // spacing can't be rebuilt from the result.
 pub fn without_spacing_changes(pieces: [Piece]) -> List<Piece> {
+  claim text_without(result, :deleted) == text_without(pieces, :deleted)
+
   pieces.filter_map(piece => {
     if not piece.text.all(byte => byte is '\t'..='\r' | ' ') { return piece }
     if piece.change == :deleted { none } else { Piece { change: :kept, text: piece.text } }

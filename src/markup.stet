@@ -1,5 +1,7 @@
 // Writes edits as text: `The [-tenant-]{+landlord+} pays`.
-import ./edits { Change, Piece }
+part proofs/markup
+
+import ./edits { Change, Piece, text_without }
 
 // The two bytes that open a change, and the two that close it.
 data Marks { open: [u8; 2], close: [u8; 2] }
@@ -13,9 +15,35 @@ table marks(change: Change) -> Marks? {
   :inserted => insertion
 }
 
+// How to read the markup, from left to right, leaving out one kind of change. It spells the marks
+// itself, so that a slip in the code's can't go unnoticed.
+pub spec fn read_back(markup: [u8], skipped: Change, inside: Change) -> [u8] {
+  if markup.size == 0 { return [] }
+  if markup.size >= 2 and after_mark(inside, markup[0], markup[1]) is some(next) {
+    return read_back(markup[2..], skipped, next)
+  }
+
+  at = if markup.size >= 2 and markup[0] == '\\' { 1 } else { 0 }
+  (if inside == skipped { [] } else { [markup[at]] }) + read_back(markup[at + 1..], skipped, inside)
+}
+
+spec fn after_mark(inside: Change, first: u8, second: u8) -> Change? {
+  match (inside, first, second) {
+    (:kept, '[', '-') => :deleted
+    (:kept, '{', '+') => :inserted
+    (:deleted, '-', ']') | (:inserted, '+', '}') => :kept
+    else => none
+  }
+}
+
 pub fn marked_up(pieces: [Piece]) -> List<u8> {
+  claim read_back(result, :inserted, :kept) == text_without(pieces, :inserted)
+  claim read_back(result, :deleted, :kept) == text_without(pieces, :deleted)
+
   var out = List<u8>()
-  for piece in pieces {
+  for at, piece in pieces {
+    invariant out == written(pieces[..at])
+
     if marks(piece.change) is some(around) {
       out.extend(around.open)
       add_escaped(edit out, piece.text)
@@ -25,13 +53,19 @@ pub fn marked_up(pieces: [Piece]) -> List<u8> {
     }
   }
 
+  proof reads_pieces(pieces, [], :inserted)
+  proof reads_pieces(pieces, [], :deleted)
   out
 }
 
 // Where a draft's own bytes would spell a mark, a backslash goes between them. So a backslash has
 // to be doubled.
 fn add_escaped(edit out: List<u8>, text: [u8]) {
-  for byte in text {
+  claim out == old out + escaped(old out, text)
+
+  for at, byte in text {
+    invariant out == old out + escaped(old out, text[..at])
+
     if byte == '\\' or (out.last() is some(previous) and is_mark(previous, byte)) { out.push('\\') }
     out.push(byte)
   }

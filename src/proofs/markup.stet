@@ -1,0 +1,101 @@
+// Why the markup reads back. Each lemma is about some written bytes and any `rest` that follows
+// them, as long as no mark forms where they join.
+part of markup
+
+// The bytes that add_escaped appends to `out`.
+spec fn escaped(out: [u8], text: [u8]) -> [u8] {
+  byte = text.last() else return []
+  earlier = escaped(out, text[..text.size - 1])
+  earlier + escaped_byte(out + earlier, byte)
+}
+
+spec fn escaped_byte(out: [u8], byte: u8) -> [u8] {
+  is_special = byte == '\\' or (out.size > 0 and is_mark(out[out.size - 1], byte))
+  if is_special { ['\\', byte] } else { [byte] }
+}
+
+// The bytes that marked_up appends to `out` for one piece.
+spec fn written_piece(out: [u8], piece: Piece) -> [u8] {
+  around = marks(piece.change) else return escaped(out, piece.text)
+  around.open + escaped(out + around.open, piece.text) + around.close
+}
+
+spec fn written(pieces: [Piece]) -> [u8] {
+  last = pieces.last() else return []
+  earlier = written(pieces[..pieces.size - 1])
+  earlier + written_piece(earlier, last)
+}
+
+spec fn forms_mark(out: [u8], rest: [u8], inside: Change) -> Bool {
+  out.size > 0 and rest.size > 0 and after_mark(inside, out[out.size - 1], rest[0]) is not none
+}
+
+spec fn visible(text: [u8], skipped: Change, inside: Change) -> [u8] {
+  if inside == skipped { [] } else { text }
+}
+
+proof fn reads_byte(out: [u8], byte: u8, rest: [u8], skipped: Change, inside: Change) {
+  require not forms_mark(out + escaped_byte(out, byte), rest, inside)
+  claim not forms_mark(out, escaped_byte(out, byte) + rest, inside)
+  claim read_back(escaped_byte(out, byte) + rest, skipped, inside)
+    == visible([byte], skipped, inside) + read_back(rest, skipped, inside)
+
+  prove (escaped_byte(out, byte) + rest)[escaped_byte(out, byte).size..] == rest
+}
+
+proof fn reads_text(out: [u8], text: [u8], rest: [u8], skipped: Change, inside: Change) {
+  require not forms_mark(out + escaped(out, text), rest, inside)
+  claim not forms_mark(out, escaped(out, text) + rest, inside)
+  claim read_back(escaped(out, text) + rest, skipped, inside)
+    == visible(text, skipped, inside) + read_back(rest, skipped, inside)
+
+  if text.last() is some(byte) {
+    earlier = text[..text.size - 1]
+    so_far = out + escaped(out, earlier)
+    reads_byte(so_far, byte, rest, skipped, inside)
+    reads_text(out, earlier, escaped_byte(so_far, byte) + rest, skipped, inside)
+    prove escaped(out, text) + rest == escaped(out, earlier) + (escaped_byte(so_far, byte) + rest)
+    prove visible(text, skipped, inside)
+      == visible(earlier, skipped, inside) + visible([byte], skipped, inside)
+  }
+}
+
+proof fn reads_mark(mark: [u8], rest: [u8], skipped: Change, inside: Change, next: Change) {
+  require mark.size == 2 and after_mark(inside, mark[0], mark[1]) == next
+  claim read_back(mark + rest, skipped, inside) == read_back(rest, skipped, next)
+
+  prove (mark + rest)[2..] == rest
+}
+
+proof fn reads_piece(out: [u8], piece: Piece, rest: [u8], skipped: Change) {
+  require not forms_mark(out + written_piece(out, piece), rest, :kept)
+  claim not forms_mark(out, written_piece(out, piece) + rest, :kept)
+  claim read_back(written_piece(out, piece) + rest, skipped, :kept)
+    == visible(piece.text, skipped, piece.change) + read_back(rest, skipped, :kept)
+
+  if marks(piece.change) is some(around) {
+    body = escaped(out + around.open, piece.text)
+    reads_mark(around.open, body + (around.close + rest), skipped, :kept, piece.change)
+    reads_text(out + around.open, piece.text, around.close + rest, skipped, piece.change)
+    reads_mark(around.close, rest, skipped, piece.change, :kept)
+    prove written_piece(out, piece) + rest == around.open + (body + (around.close + rest))
+  } else {
+    reads_text(out, piece.text, rest, skipped, :kept)
+  }
+}
+
+proof fn reads_pieces(pieces: [Piece], rest: [u8], skipped: Change) {
+  require not forms_mark(written(pieces), rest, :kept)
+  claim read_back(written(pieces) + rest, skipped, :kept)
+    == text_without(pieces, skipped) + read_back(rest, skipped, :kept)
+
+  if pieces.last() is some(last) {
+    earlier = pieces[..pieces.size - 1]
+    reads_piece(written(earlier), last, rest, skipped)
+    reads_pieces(earlier, written_piece(written(earlier), last) + rest, skipped)
+    prove written(pieces) + rest
+      == written(earlier) + (written_piece(written(earlier), last) + rest)
+    prove text_without(pieces, skipped)
+      == text_without(earlier, skipped) + visible(last.text, skipped, last.change)
+  }
+}

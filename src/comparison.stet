@@ -11,9 +11,18 @@ pub data Counts { deleted: Size, inserted: Size }
 
 pub data Comparison { pieces: List<Piece>, counts: Counts }
 
+spec fn kept_by_search(before: Draft, after: Draft) -> Int {
+  (before_ids, after_ids) = word_ids(before, after)
+  myers.align(before_ids, after_ids).before.size
+}
+
 pub fn compare(before: Draft, after: Draft) -> Comparison {
   claim text_without(result.pieces, :inserted) == before.text
   claim text_without(result.pieces, :deleted) == after.text
+
+  // Sliding leaves the counts as the search found them.
+  claim result.counts.deleted == before.words.size - kept_by_search(before, after)
+  claim result.counts.inserted == after.words.size - kept_by_search(before, after)
 
   (before_ids, after_ids) = word_ids(before, after)
   var alignment = myers.align(before_ids, after_ids)

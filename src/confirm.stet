@@ -9,6 +9,19 @@ const bytes_per_cell = 4
 pub type Verdict = agrees | disagrees(Counts) | too_long | out_of_memory
 
 pub fn confirm(before: Draft, after: Draft, counts: Counts) -> Verdict {
+  claim if result is :agrees {
+    any OldComparer.compare(first, second) returned changed {
+      first == before.text
+        and second == after.text
+        and changed.deleted.size == counts.deleted
+        and changed.inserted.size == counts.inserted
+    }
+  }
+
+  claim (result is :too_long)
+    == (4 * (before.words.size + 1) * (after.words.size + 1) > 64 * 1024 * 1024)
+  claim if result is :too_long { OldComparer.compare never called }
+
   if not fits_old_table(before.words.size, after.words.size) { return :too_long }
 
   changed = OldComparer.compare(before.text, after.text) catch _ { return :out_of_memory }

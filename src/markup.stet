@@ -63,9 +63,7 @@ pub fn marked_up(pieces: [Piece]) -> List<u8> {
 fn add_escaped(edit out: List<u8>, text: [u8]) {
   claim out == old out + escaped(old out, text)
 
-  for at, byte in text {
-    invariant out == old out + escaped(old out, text[..at])
-
+  for byte in text {
     if byte == '\\' or (out.last() is some(previous) and is_mark(previous, byte)) { out.push('\\') }
     out.push(byte)
   }

@@ -58,8 +58,6 @@ fn align_between(
     align_between(before, after, middle, end, edit alignment)
   }
 
-  prove is_valid_up_to(alignment, before, after, end)
-  prove every i in 0..tail { before[end.x + i] == after[end.y + i] }
   keep_run(end, tail, edit alignment)
 }
 

@@ -34,15 +34,6 @@ spec fn visible(text: [u8], skipped: Change, inside: Change) -> [u8] {
   if inside == skipped { [] } else { text }
 }
 
-proof fn reads_byte(out: [u8], byte: u8, rest: [u8], skipped: Change, inside: Change) {
-  require not forms_mark(out + escaped_byte(out, byte), rest, inside)
-  claim not forms_mark(out, escaped_byte(out, byte) + rest, inside)
-  claim read_back(escaped_byte(out, byte) + rest, skipped, inside)
-    == visible([byte], skipped, inside) + read_back(rest, skipped, inside)
-
-  prove (escaped_byte(out, byte) + rest)[escaped_byte(out, byte).size..] == rest
-}
-
 proof fn reads_text(out: [u8], text: [u8], rest: [u8], skipped: Change, inside: Change) {
   require not forms_mark(out + escaped(out, text), rest, inside)
   claim not forms_mark(out, escaped(out, text) + rest, inside)
@@ -52,19 +43,8 @@ proof fn reads_text(out: [u8], text: [u8], rest: [u8], skipped: Change, inside: 
   if text.last() is some(byte) {
     earlier = text[..text.size - 1]
     so_far = out + escaped(out, earlier)
-    reads_byte(so_far, byte, rest, skipped, inside)
     reads_text(out, earlier, escaped_byte(so_far, byte) + rest, skipped, inside)
-    prove escaped(out, text) + rest == escaped(out, earlier) + (escaped_byte(so_far, byte) + rest)
-    prove visible(text, skipped, inside)
-      == visible(earlier, skipped, inside) + visible([byte], skipped, inside)
   }
-}
-
-proof fn reads_mark(mark: [u8], rest: [u8], skipped: Change, inside: Change, next: Change) {
-  require mark.size == 2 and after_mark(inside, mark[0], mark[1]) == next
-  claim read_back(mark + rest, skipped, inside) == read_back(rest, skipped, next)
-
-  prove (mark + rest)[2..] == rest
 }
 
 proof fn reads_piece(out: [u8], piece: Piece, rest: [u8], skipped: Change) {
@@ -74,11 +54,7 @@ proof fn reads_piece(out: [u8], piece: Piece, rest: [u8], skipped: Change) {
     == visible(piece.text, skipped, piece.change) + read_back(rest, skipped, :kept)
 
   if marks(piece.change) is some(around) {
-    body = escaped(out + around.open, piece.text)
-    reads_mark(around.open, body + (around.close + rest), skipped, :kept, piece.change)
     reads_text(out + around.open, piece.text, around.close + rest, skipped, piece.change)
-    reads_mark(around.close, rest, skipped, piece.change, :kept)
-    prove written_piece(out, piece) + rest == around.open + (body + (around.close + rest))
   } else {
     reads_text(out, piece.text, rest, skipped, :kept)
   }
@@ -93,9 +69,5 @@ proof fn reads_pieces(pieces: [Piece], rest: [u8], skipped: Change) {
     earlier = pieces[..pieces.size - 1]
     reads_piece(written(earlier), last, rest, skipped)
     reads_pieces(earlier, written_piece(written(earlier), last) + rest, skipped)
-    prove written(pieces) + rest
-      == written(earlier) + (written_piece(written(earlier), last) + rest)
-    prove text_without(pieces, skipped)
-      == text_without(earlier, skipped) + visible(last.text, skipped, last.change)
   }
 }

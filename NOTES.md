@@ -3,15 +3,31 @@
 ## Open questions about the spec
 - **Is a change of spacing a changed word?** Taken as no. Words are compared without the white space
   around them, so rewrapping a paragraph changes no word. The new spacing is still marked, since the
-  edits have to give the second draft byte for byte.
+  edits have to give the second draft byte for byte. `--words-only` hides those marks.
 - **How small is "small enough for both"?** Taken as an old table of at most 64 MiB, which is two
   drafts of 4,095 words each.
 - **Do ambiguous deletions move too?** The spec names insertions. Deletions are treated alike.
 
 ## Rules that must always hold
 1. Applying the edits to my first draft gives my second, byte for byte.
-2. I can't mistake my own text for a mark: both drafts can be read back from what's printed.
+2. I can't mistake my own text for a mark: both drafts can be read back from what's printed,
+   apart from the first one's spacing if I ask for `--words-only`.
 3. The new method deletes and inserts as many words as the old one, which is the fewest possible.
 4. Moving an edit to make it read better never adds a changed word.
 5. Long drafts don't run me out of memory: it grows with their lengths, not with their product.
 6. I'm told that the counts match only if the old comparer really ran and agreed.
+
+## Other rules
+- A word is a run of bytes between ASCII white space. Case, punctuation and a byte-order mark are part
+  of it. Nothing is decoded, so UTF-8 and Latin-1 work, and UTF-16 has to be converted first.
+- An ambiguous edit goes where it's whole sentences. Failing that, it goes beside a change in the other
+  draft, as a replacement, and failing that, to the strongest breaks: paragraph, sentence, clause, line.
+  Of equally good places it takes the last.
+- A sentence ends at a blank line, or at `.`, `!`, `?` or `…` and any closing quotes or brackets, unless
+  the next word starts with a to z, or the word is an initial or a common English abbreviation.
+- Edits that can slide into each other are joined, but a whole sentence is split off from an edit to
+  the sentence beside it.
+- In a replacement, the deletion is printed first. No newline is added after the marked-up text.
+- If the counts differ, the marked-up text is still printed. If the old table can't be allocated, the
+  counts are "Not confirmed", and the exit code is 0.
+- The search counts in 32 bits, so a draft of over four billion words ends in a panic.

@@ -1,3 +1,55 @@
 # drafts
 
-Compares two drafts of a long report, word by word. SPEC.md describes it.
+Compares two drafts of a long report word by word, and prints the text with what was `[-deleted-]`
+and `{+inserted+}`. It replaces the table in an old C comparer (legacy/) with Myers's algorithm in
+linear space, keeps that comparer's word splitter, and moves ambiguous edits so that they read as
+whole sentences or phrases.
+
+## Running it
+`stet build` writes tmp/main, and needs a C compiler. Keep the folder main.foreign beside it.
+
+    $ echo 'The dog ran. It was late.' > first.txt
+    $ echo 'The bird flew. The dog ran. It was early.' > second.txt
+    $ tmp/main first.txt second.txt
+    {+The bird flew. +}The dog ran. It was [-late.-]{+early.+}
+    1 word deleted, 4 inserted. The old comparer agrees.
+
+- The last line goes to standard error. The old comparer confirms the counts if its table fits in
+  64 MiB, which is 4,095 words a side. Otherwise the line says "Not confirmed".
+- Changes of spacing are marked, but aren't counted as words. `--words-only` leaves them unmarked,
+  which helps if lines were rewrapped. The first draft's spacing then can't be read back.
+- Where a draft's own text would spell a mark, a backslash goes between the two characters, as in
+  `[\-1, 1]`. A draft's own backslashes are doubled.
+- It exits with 0 whether or not the drafts differ, 1 if the two methods' counts do, 2 for a wrong
+  command line or a draft that can't be read, and 3 if output was lost.
+
+Memory grows with the drafts' length, and time mostly with the square of the changed words.
+
+| Words in each draft | Changed words | Time | Memory |
+|-:|-:|-:|-:|
+| 100,000 | 25,000 | 0.7 s | 20 MB |
+| 100,000, with no sentence in common | 122,000 | 23 s | 20 MB |
+| 1,000,000 | 13,000 | 0.6 s | 135 MB |
+| 1,000,000 | 65,000 | 5 s | 135 MB |
+| 10,000,000 | 25,000 | 6 s | 1.3 GB |
+
+## What's proved
+These hold for every comparison that finishes.
+- The edits turn the first draft into the second, byte for byte.
+- The markup reads back as the same two texts as the edits that it was made from, whatever bytes
+  they hold. With `--words-only`, the second draft is still exact.
+- Moving edits for readability keeps the same words in the same order, so the counts stay as the
+  search found them.
+- The verdict is "agrees" only if the old comparer ran on these drafts and gave both counts. It's
+  "too long" exactly when the table would be over 64 MiB, and then the table is never built.
+
+## What's checked as it runs
+Nothing is proved about the C, which runs in a sandbox. Every run checks that the splitter's words
+are in order and inside the draft. On small drafts, the counts are checked against the old table.
+
+## What's only tested
+- That the edits are the fewest possible, and so as many as the old comparer's. That's tried on
+  every pair of short word lists, and on random ones.
+- That the counts equal the words inside the marks, and that edits land on sentence boundaries.
+- The C module, reading the files, printing, and the exit codes.
+- That it finishes without a panic, and its time and memory, on drafts of up to a million words.

@@ -65,3 +65,7 @@ test "output that's lost exits with 3" with scenarios {
     expect process.wait_for_exit(1m) == 3
   })
 }
+
+test "running out of memory isn't reported as agreement" {
+  expect explain(:out_of_memory) == "Not confirmed: the old comparer ran out of memory."
+}

@@ -1,13 +1,24 @@
 // A draft's bytes and its words, as the old C splitter finds them.
 import ./old_comparer { OldComparer, Span }
+import ./words { is_spacing }
 
 // Nothing is proved about C, so the `where` checks its answer.
 pub type Draft { pub readonly text: [u8], pub readonly words: List<Span> }
-  where are_in_order(words, text.size)
+  where are_in_order(words, text.size) and are_whole_words(words, text)
 
 fn are_in_order(words: [Span], text_size: Size) -> Bool {
   every i in 0..words.size {
     words[i].start < words[i].end <= text_size and (i == 0 or words[i - 1].end < words[i].start)
+  }
+}
+
+// No word has white space in it, and there's nothing else around them.
+fn are_whole_words(words: [Span], text: [u8]) -> Bool {
+  every i in 0..words.size + 1 {
+    start = if i == 0 { 0 } else { words[i - 1].end }
+    end = if i == words.size { text.size } else { words[i].start }
+    (every at in start..end { is_spacing(text[at]) })
+      and (i == words.size or every at in end..words[i].end { not is_spacing(text[at]) })
   }
 }
 

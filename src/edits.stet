@@ -2,6 +2,7 @@
 import ./alignment { Alignment, is_selection, run_in_gap }
 import ./draft { Draft }
 import ./ends { common_head, common_tail }
+import ./words { is_blank }
 
 pub type Change = kept | deleted | inserted
 pub data Piece { change: Change, text: [u8] }
@@ -103,7 +104,7 @@ pub fn without_spacing_changes(pieces: [Piece]) -> List<Piece> {
   claim text_without(result, :deleted) == text_without(pieces, :deleted)
 
   pieces.filter_map(piece => {
-    if not piece.text.all(byte => byte is '\t'..='\r' | ' ') { return piece }
+    if not is_blank(piece.text) { return piece }
     if piece.change == :deleted { none } else { Piece { change: :kept, text: piece.text } }
   })
 }

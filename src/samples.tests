@@ -8,6 +8,7 @@ pub table Fragment | bytes: [u8] {
   space            | " "
   line             | "\n"
   windows_line     | "\r\n"
+  vertical_tab     | "\x0b"
   zero             | "\x00"
   latin_1          | pound_in_latin_1
   backslash        | `\`

@@ -2,7 +2,7 @@
 import ./alignment { changed_gaps }
 import ./boundaries { boundaries }
 import ./draft { Draft, word_ids }
-import ./edits { Piece, text_without }
+import ./edits { Marking, Piece, text_without }
 import ./myers
 import ./slide { Prose, slide }
 
@@ -16,8 +16,8 @@ spec fn kept_by_search(before: Draft, after: Draft) -> Int {
   myers.align(before_ids, after_ids).before.size
 }
 
-pub fn compare(before: Draft, after: Draft) -> Comparison {
-  claim text_without(result.pieces, :inserted) == before.text
+pub fn compare(before: Draft, after: Draft, marking: Marking) -> Comparison {
+  claim if marking == :all_changes { text_without(result.pieces, :inserted) == before.text }
   claim text_without(result.pieces, :deleted) == after.text
 
   // Sliding leaves the counts as the search found them.
@@ -38,7 +38,7 @@ pub fn compare(before: Draft, after: Draft) -> Comparison {
 
   kept = alignment.before.size
   Comparison {
-    pieces: edits.pieces(before, after, alignment),
+    pieces: edits.pieces(before, after, alignment, marking),
     counts: Counts { deleted: before.words.size - kept, inserted: after.words.size - kept },
   }
 }

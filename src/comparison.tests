@@ -1,7 +1,7 @@
 import ./markup { marked_up }
 
-fn marked(before: Str, after: Str) -> Text {
-  marked_up(compare(Draft.split(before), Draft.split(after)).pieces).utf8_lossy()
+fn marked(before: Str, after: Str, marking: Marking = :all_changes) -> Text {
+  marked_up(compare(Draft.split(before), Draft.split(after), marking).pieces).utf8_lossy()
 }
 
 test "a new sentence reads as a whole one" {
@@ -45,4 +45,12 @@ test "a new sentence is told apart from an edit to the one beside it" {
     == `{+The bird flew. +}The [-dog-]{+fox+} ran.`
   expect marked("It is now done. Lunch is done.", "It is done.")
     == `It is [-now -]done.[- Lunch is done.-]`
+}
+
+test "with only words marked, the first draft's words stay apart" {
+  expect marked("We won.\nIt is done.", "We won. Rent rose. It is done.", :words_only)
+    == `We won. {+Rent rose. +}It is done.`
+  expect marked("a \nb", "a x b", :words_only) == `a {+x +}b`
+  expect marked("a\n b", "a x b", :words_only) == `a{+ x+} b`
+  expect marked("a\nx\nb", "a b", :words_only) == "a[-\nx\n-] b"
 }

@@ -7,6 +7,10 @@ import ./words { is_blank }
 pub type Change = kept | deleted | inserted
 pub data Piece { change: Change, text: [u8] }
 
+// With `words_only`, white space that has changed by itself is shown as the second draft has it,
+// with no marks. The first draft's words can still be read back, but not its spacing.
+pub type Marking = all_changes | words_only
+
 // Leaving out the insertions gives the text that the edits apply to. Leaving out the deletions
 // gives the result of applying them.
 pub spec fn text_without(pieces: [Piece], skipped: Change) -> [u8] {
@@ -24,32 +28,34 @@ spec fn lines_up(alignment: Alignment, before: Draft, after: Draft) -> Bool {
 }
 
 // Cuts the drafts into the text that's kept, deleted and inserted, in reading order.
-pub fn pieces(before: Draft, after: Draft, alignment: Alignment) -> List<Piece> {
+pub fn pieces(before: Draft, after: Draft, alignment: Alignment, marking: Marking) -> List<Piece> {
   proved require lines_up(alignment, before, after)
-  claim text_without(result, :inserted) == before.text
+  claim if marking == :all_changes { text_without(result, :inserted) == before.text }
   claim text_without(result, :deleted) == after.text
 
   var pieces = List<Piece>()
-  var done: Size = 0  // The pieces so far cover this many bytes of the first draft.
+  var done: Size = 0  // The pieces so far cover this many bytes of the second draft.
   for gap in 0..alignment.before.size + 1 {
-    invariant done <= covered(before, alignment.before, gap)
-    invariant text_without(pieces, :inserted) == before.text[..done]
-    invariant text_without(pieces, :deleted)
-        + before.text[done..covered(before, alignment.before, gap)]
-      == after.text[..covered(after, alignment.after, gap)]
+    invariant done <= covered(after, alignment.after, gap)
+    invariant text_without(pieces, :deleted) == after.text[..done]
+    invariant if marking == :all_changes {
+      text_without(pieces, :inserted) + after.text[done..covered(after, alignment.after, gap)]
+        == before.text[..covered(before, alignment.before, gap)]
+    }
 
     old_gap = gap_text(before, alignment.before, gap)
     new_gap = gap_text(after, alignment.after, gap)
     if old_gap.text == new_gap.text { continue }
 
-    (head, tail) = shared_spacing(old_gap, new_gap)
-    add(edit pieces, :kept, before.text[done..old_gap.start + head])
-    add(edit pieces, :deleted, old_gap.text[head..old_gap.text.size - tail])
-    add(edit pieces, :inserted, new_gap.text[head..new_gap.text.size - tail])
-    done = old_gap.start + old_gap.text.size - tail
+    exact = exact_edit(old_gap, new_gap)
+    shown = if marking == :words_only { without_spacing_changes(exact, new_gap) } else { exact }
+    add(edit pieces, :kept, after.text[done..new_gap.start + shown.head])
+    add(edit pieces, :deleted, shown.deleted)
+    add(edit pieces, :inserted, new_gap.text[shown.head..new_gap.text.size - shown.tail])
+    done = new_gap.start + new_gap.text.size - shown.tail
   }
 
-  add(edit pieces, :kept, before.text[done..])
+  add(edit pieces, :kept, after.text[done..])
   pieces
 }
 
@@ -90,21 +96,29 @@ fn gap_text(draft: Draft, kept: [Size], gap: Size) -> GapText {
   }
 }
 
-// How many bytes at the start and at the end of two gaps can stay unmarked. Only spacing is shared,
-// so that a changed word is always marked whole.
-fn shared_spacing(a: GapText, b: GapText) -> (Size, Size) {
-  head = common_head(a.first_spacing, b.first_spacing)
-  left = min(a.text.size, b.text.size) - head
-  (head, min(common_tail(a.last_spacing, b.last_spacing), left))
+// How a gap is marked. The first `head` and the last `tail` bytes of the second draft's gap are
+// left unmarked, and those between them are inserted in place of `deleted`.
+data GapEdit { head: Size, deleted: [u8], tail: Size }
+
+// Only spacing is shared, so that a changed word is always marked whole.
+fn exact_edit(old_gap: GapText, new_gap: GapText) -> GapEdit {
+  head = common_head(old_gap.first_spacing, new_gap.first_spacing)
+  left = min(old_gap.text.size, new_gap.text.size) - head
+  tail = min(common_tail(old_gap.last_spacing, new_gap.last_spacing), left)
+  GapEdit { head, deleted: old_gap.text[head..old_gap.text.size - tail], tail }
 }
 
-// Shows the second draft's spacing with no marks, so that only words stand out. The first draft's
-// spacing can't be rebuilt from the result.
-pub fn without_spacing_changes(pieces: [Piece]) -> List<Piece> {
-  claim text_without(result, :deleted) == text_without(pieces, :deleted)
+fn without_spacing_changes(exact: GapEdit, new_gap: GapText) -> GapEdit {
+  var shown = exact
+  if is_blank(exact.deleted) { shown.deleted = [] }
 
-  pieces.filter_map(piece => {
-    if not is_blank(piece.text) { return piece }
-    if piece.change == :deleted { none } else { Piece { change: :kept, text: piece.text } }
-  })
+  if is_blank(new_gap.text[exact.head..new_gap.text.size - exact.tail]) {
+    shown.tail = new_gap.text.size - exact.head
+  } else if shown.deleted.size < exact.deleted.size and exact.head + exact.tail == 0 {
+    // The white space that was dropped is all that parted two of the first draft's words. The
+    // insertion's own takes its place.
+    shown.head = new_gap.first_spacing.size
+  }
+
+  shown
 }

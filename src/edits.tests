@@ -1,6 +1,6 @@
 import ./draft { word_ids }
 import ./myers
-import ./samples { Fragment, joined }
+import ./samples { Fragment, joined, word_list }
 
 fn aligned(before: Draft, after: Draft) -> Alignment {
   (before_ids, after_ids) = word_ids(before, after)
@@ -10,7 +10,7 @@ fn aligned(before: Draft, after: Draft) -> Alignment {
 fn described(before_text: Str, after_text: Str) -> Text {
   before = Draft.split(before_text)
   after = Draft.split(after_text)
-  found = pieces(before, after, aligned(before, after))
+  found = pieces(before, after, aligned(before, after), :all_changes)
   found.map(piece => "{piece.change.name}({piece.text.utf8_lossy()})").join(" ")
 }
 
@@ -38,7 +38,7 @@ test "the edits turn the first draft into the second, and hold just the changed 
   before = Draft.split(before_text)
   after = Draft.split(after_text)
   alignment = aligned(before, after)
-  found = pieces(before, after, alignment)
+  found = pieces(before, after, alignment, :all_changes)
 
   var unread = before_text[..], applied = List<u8>()
   for piece in found {
@@ -60,10 +60,20 @@ test "without spacing changes, the words and the second draft are as they were" 
   after_text = joined(ys)
   before = Draft.split(before_text)
   after = Draft.split(after_text)
-  exact = pieces(before, after, aligned(before, after))
-  quiet = without_spacing_changes(exact)
+  exact = pieces(before, after, aligned(before, after), :all_changes)
+  quiet = pieces(before, after, aligned(before, after), :words_only)
 
   expect quiet.filter(piece => piece.change != :deleted).flat_map(piece => piece.text) == after_text
-  expect quiet.filter(piece => piece.change != :kept)
-    == exact.filter(piece => piece.change != :kept and Draft.split(piece.text).words.size > 0)
+  first = quiet.filter(piece => piece.change != :inserted).flat_map(piece => piece.text)
+  expect word_list(first) == word_list(before_text)
+
+  marks = quiet.filter(piece => piece.change != :kept)
+  worded = exact.filter(piece => piece.change != :kept and Draft.split(piece.text).words.size > 0)
+  expect marks.map(piece => piece.change) == worded.map(piece => piece.change)
+  for at, mark in marks {
+    // An insertion may leave the white space at its start unmarked.
+    whole = worded[at].text
+    expect mark.text == whole
+      or (mark.change == :inserted and mark.text == whole[Draft.split(whole).words[0].start..])
+  }
 }

@@ -6,7 +6,6 @@ import io
 import ./comparison { Counts, compare }
 import ./confirm { Verdict, confirm }
 import ./draft { Draft }
-import ./edits { without_spacing_changes }
 import ./markup { marked_up }
 
 // Compares two drafts word by word, and marks what was [-deleted-] and {+inserted+}.
@@ -46,9 +45,8 @@ fn main() -> u8 {
 
   before = Draft.split(before_text)
   after = Draft.split(after_text)
-  found = compare(before, after)
-  pieces = if options.words_only { without_spacing_changes(found.pieces) } else { found.pieces }
-  io.write_stdout(marked_up(pieces)) catch e {
+  found = compare(before, after, if options.words_only { :words_only } else { :all_changes })
+  io.write_stdout(marked_up(found.pieces)) catch e {
     return io.report(exit_output_lost, "drafts: the output is incomplete: {e}")
   }
 

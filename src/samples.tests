@@ -23,3 +23,9 @@ pub table Fragment | bytes: [u8] {
 const pound_in_latin_1: [u8] = [0xa3]
 
 pub fn joined(fragments: [Fragment]) -> List<u8> { fragments.flat_map(fragment => fragment.bytes) }
+
+// Splits a text without the program's splitter.
+pub fn word_list(text: [u8]) -> List<List<u8>> {
+  parts = text.split_where(byte => " \t\n\x0b\x0c\r".bytes.has(byte))
+  parts.filter(part => not part.is_empty()).map(part => copy part)
+}

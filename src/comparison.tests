@@ -1,4 +1,6 @@
 import ./markup { marked_up }
+import ./old_comparer { OldComparer }
+import ./samples { Fragment, joined, reading, word_list }
 
 fn marked(before: Str, after: Str, marking: Marking = :all_changes) -> Text {
   marked_up(compare(Draft.split(before), Draft.split(after), marking).pieces).utf8_lossy()
@@ -53,4 +55,47 @@ test "with only words marked, the first draft's words stay apart" {
   expect marked("a \nb", "a x b", :words_only) == `a {+x +}b`
   expect marked("a\n b", "a x b", :words_only) == `a{+ x+} b`
   expect marked("a\nx\nb", "a b", :words_only) == "a[-\nx\n-] b"
+}
+
+fn check_markup(before: [u8], after: [u8], marking: Marking) {
+  found = compare(Draft.split(before), Draft.split(after), marking)
+  printed = reading(marked_up(found.pieces)) else panic("a mark is left open")
+  expect printed.second == after
+  expect word_list(printed.first) == word_list(before)
+  expect marking == :words_only or printed.first == before
+  expect marking == :all_changes
+    or (printed.deleted + printed.inserted).all(text => word_list(text).size > 0)
+
+  old_way = OldComparer.compare(before, after)
+  expect found.counts == Counts { deleted: old_way.deleted.size, inserted: old_way.inserted.size }
+  expect printed.deleted.sum(text => word_list(text).size) == old_way.deleted.size
+  expect printed.inserted.sum(text => word_list(text).size) == old_way.inserted.size
+}
+
+test "the marks hold as many words as the old comparer changes, and both drafts read back" (
+  xs: List<Fragment>,
+  ys: List<Fragment>,
+  marking: Marking,
+) {
+  check_markup(joined(xs), joined(ys), marking)
+}
+
+// Every text of up to `max_size` bytes that's made of these.
+fn all_texts(bytes: Str, max_size: Size) -> List<List<u8>> {
+  var texts: List<List<u8>> = [[]], next = 0
+  while texts[next].size < max_size {
+    for byte in bytes.bytes { texts.push(texts[next] + [byte]) }
+    next += 1
+  }
+
+  texts
+}
+
+test "so they do for every short gap, at a draft's ends and between two words" {
+  (marking, start, end) = (each(Marking.all), each("", "a"), each("", "b"))
+  for old_gap in all_texts("x \n", 3) {
+    for new_gap in all_texts("y \n", 3) {
+      check_markup(concat([start, old_gap, end]), concat([start, new_gap, end]), marking)
+    }
+  }
 }

@@ -29,3 +29,54 @@ pub fn word_list(text: [u8]) -> List<List<u8>> {
   parts = text.split_where(byte => " \t\n\x0b\x0c\r".bytes.has(byte))
   parts.filter(part => not part.is_empty()).map(part => copy part)
 }
+
+// What a reader of the markup finds. `deleted` and `inserted` have the text of each mark.
+pub data Reading {
+  first: List<u8> = [],
+  second: List<u8> = [],
+  deleted: List<List<u8>> = [],
+  inserted: List<List<u8>> = [],
+}
+
+// Follows README.md, and shares nothing with the writer. Returns none if a mark is left open.
+pub fn reading(markup: [u8]) -> Reading? {
+  var found = Reading {}, rest = markup
+  while not rest.is_empty() {
+    if rest.strip_prefix("[-") is some(inside) {
+      (text, after) = try text_up_to(inside, "-]")
+      found.first.extend(text)
+      found.deleted.push(text)
+      rest = after
+    } else if rest.strip_prefix(`{+`) is some(inside) {
+      (text, after) = try text_up_to(inside, `+}`)
+      found.second.extend(text)
+      found.inserted.push(text)
+      rest = after
+    } else {
+      (byte, after) = try first_byte(rest)
+      found.first.push(byte)
+      found.second.push(byte)
+      rest = after
+    }
+  }
+
+  found
+}
+
+fn text_up_to(markup: [u8], close: Str) -> (List<u8>, [u8])? {
+  from markup
+
+  var text = List<u8>(), rest = markup
+  while not rest.starts_with(close) {
+    (byte, after) = try first_byte(rest)
+    text.push(byte)
+    rest = after
+  }
+
+  (text, rest[close.size..])
+}
+
+fn first_byte(markup: [u8]) -> (u8, [u8])? {
+  rest = markup.strip_prefix(`\`) else markup
+  (try rest.first(), rest[1..])
+}

@@ -49,6 +49,11 @@ test "a new sentence is told apart from an edit to the one beside it" {
     == `It is [-now -]done.[- Lunch is done.-]`
 }
 
+test "what's left after that still goes where it's whole sentences" {
+  expect marked("No No.\n\nNo.", "No No Yes\n\nNo. No No.\n\nNo. No.")
+    == "\{+No No Yes\n\nNo. +}No No.\n\n\{+No. +}No."
+}
+
 test "with only words marked, the first draft's words stay apart" {
   expect marked("We won.\nIt is done.", "We won. Rent rose. It is done.", :words_only)
     == `We won. {+Rent rose. +}It is done.`

@@ -25,10 +25,20 @@ pub fn slide(prose: Prose, edit kept: [Size], is_changed_opposite: [Bool]) {
 
   slide_runs(prose, edit kept, is_changed_opposite)
 
-  // This comes last, because sliding would join the parts again.
+  // This comes after the sliding, which would join the parts again.
   for gap in 0..kept.size + 1 {
     detach_leading_sentences(prose, edit kept, gap)
     detach_trailing_sentences(prose, edit kept, gap)
+  }
+
+  // A part may now be able to slide to whole sentences, and moving it may make room for another.
+  // Each move leaves one run fewer that isn't whole, so this ends.
+  var has_moved = true
+  while has_moved {
+    has_moved = false
+    for gap in 0..kept.size + 1 {
+      if move_to_whole_sentences(prose, edit kept, gap) { has_moved = true }
+    }
   }
 }
 
@@ -127,6 +137,37 @@ fn detach_trailing_sentences(prose: Prose, edit kept: [Size], gap: Size) {
   }
 }
 
+// Slides a run to the nearest later place where it's whole sentences, or else the nearest earlier
+// one, without passing another run. Returns whether it moved.
+fn move_to_whole_sentences(prose: Prose, edit kept: [Size], gap: Size) -> Bool {
+  proved require is_selection(kept, prose.words.size)
+  claim keeps_same_words(prose.words, old kept, kept)
+
+  run = prose.run(kept, gap)
+  if run.size() == 0 or prose.is_whole_sentences(run) { return false }
+
+  var later = run
+  while kept.get(gap + later.next - run.next) == later.next
+      and prose.words[later.first] == prose.words[later.next] {
+    later = Run { first: later.first + 1, next: later.next + 1 }
+    if prose.is_whole_sentences(later) {
+      return keep_at(prose, edit kept, gap, later.first - run.first, run.first)
+    }
+  }
+
+  var earlier = run
+  while kept.get(gap + earlier.first - run.first - 1) == earlier.first - 1
+      and prose.words[earlier.first - 1] == prose.words[earlier.next - 1] {
+    earlier = Run { first: earlier.first - 1, next: earlier.next - 1 }
+    if prose.is_whole_sentences(earlier) {
+      count = run.first - earlier.first
+      return keep_at(prose, edit kept, gap - count, count, earlier.next)
+    }
+  }
+
+  false
+}
+
 // How well a run reads in one place. An earlier field outweighs the later ones.
 data Rating { is_whole_sentences: Bool, is_replacement: Bool, edge_strength: Int }
 
@@ -134,10 +175,14 @@ Rating is Ordered
 
 fn Prose.rating(self, run: Run, is_replacement: Bool) -> Rating {
   Rating {
-    is_whole_sentences: @starts_sentence(run.first) and @starts_sentence(run.next),
+    is_whole_sentences: @is_whole_sentences(run),
     is_replacement,
     edge_strength: @boundaries[run.first].strength + @boundaries[run.next].strength,
   }
+}
+
+fn Prose.is_whole_sentences(self, run: Run) -> Bool {
+  @starts_sentence(run.first) and @starts_sentence(run.next)
 }
 
 fn Prose.starts_sentence(self, position: Size) -> Bool {

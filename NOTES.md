@@ -26,7 +26,11 @@
 - A sentence ends at a blank line, or at `.`, `!`, `?` or `…` and any closing quotes or brackets, unless
   the next word starts with a to z, or the word is an initial or a common English abbreviation.
 - Edits that can slide into each other are joined, but a whole sentence is split off from an edit to
-  the sentence beside it.
+  the sentence beside it. What's left then goes to the nearest place where it's whole sentences, if any.
+- An unchanged sentence is kept in one piece if the other draft has it whole, and no other kept word is
+  in the way. So if a draft only gains or only loses sentences, every mark holds whole ones.
+- With `--words-only`, an insertion's leading white space is left outside its mark where the first
+  draft's words would otherwise run together.
 - In a replacement, the deletion is printed first. No newline is added after the marked-up text.
 - If the counts differ, the marked-up text is still printed. If the old table can't be allocated, the
   counts are "Not confirmed", and the exit code is 0.

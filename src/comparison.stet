@@ -1,10 +1,10 @@
 // Compares two drafts, from their words to the edits.
-import ./alignment { changed_gaps }
+import ./alignment { changed_gaps, is_selection }
 import ./boundaries { boundaries }
 import ./draft { Draft, word_ids }
 import ./edits { Marking, Piece, text_without }
 import ./myers
-import ./slide { Prose, slide }
+import ./slide { Prose, keeps_same_words, reunite, slide, unchanged_sentences }
 
 // How many words a method deletes and inserts.
 pub data Counts { deleted: Size, inserted: Size }
@@ -27,18 +27,25 @@ pub fn compare(before: Draft, after: Draft, marking: Marking) -> Comparison {
   (before_ids, after_ids) = word_ids(before, after)
   var alignment = myers.align(before_ids, after_ids)
 
-  insertions = changed_gaps(alignment.after, after_ids.size)
-  slide(
-    Prose { words: before_ids, boundaries: boundaries(before) },
-    edit alignment.before,
-    insertions,
-  )
-  deletions = changed_gaps(alignment.before, before_ids.size)
-  slide(Prose { words: after_ids, boundaries: boundaries(after) }, edit alignment.after, deletions)
+  before_boundaries = boundaries(before)
+  after_boundaries = boundaries(after)
+  first = Prose { words: before_ids, boundaries: before_boundaries }
+  second = Prose { words: after_ids, boundaries: after_boundaries }
+  place_edits(first, edit alignment.before, second, alignment.after)
+  place_edits(second, edit alignment.after, first, alignment.before)
 
   kept = alignment.before.size
   Comparison {
     pieces: edits.pieces(before, after, alignment, marking),
     counts: Counts { deleted: before.words.size - kept, inserted: after.words.size - kept },
   }
+}
+
+// Moves one draft's changed words to where they read best beside the other's.
+fn place_edits(prose: Prose, edit kept: [Size], other: Prose, other_kept: [Size]) {
+  proved require is_selection(kept, prose.words.size)
+  claim keeps_same_words(prose.words, old kept, kept)
+
+  reunite(prose, edit kept, unchanged_sentences(other, other_kept))
+  slide(prose, edit kept, changed_gaps(other_kept, other.words.size))
 }

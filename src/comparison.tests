@@ -1,3 +1,4 @@
+import random
 import ./markup { marked_up }
 import ./old_comparer { OldComparer }
 import ./samples { Fragment, joined, reading, word_list }
@@ -51,7 +52,53 @@ test "a new sentence is told apart from an edit to the one beside it" {
 
 test "what's left after that still goes where it's whole sentences" {
   expect marked("No No.\n\nNo.", "No No Yes\n\nNo. No No.\n\nNo. No.")
-    == "\{+No No Yes\n\nNo. +}No No.\n\n\{+No. +}No."
+    == "\{+No No Yes\n\nNo. +}No No.\n\nNo.\{+ No.+}"
+  expect marked("No Yes No. No.", "No Yes. Yes. No No. No. No. No.")
+    == `{+No Yes. Yes. +}No [-Yes -]No. {+No. No. +}No.`
+}
+
+test "an old sentence isn't picked out of new ones, if it's there itself" {
+  expect marked("It is done.", "It rained. Work is done. It is done. Go.")
+    == `{+It rained. Work is done. +}It is done.{+ Go.+}`
+  expect marked("A won.", "A dog won. A won. The cat ran.")
+    == `{+A dog won. +}A won.{+ The cat ran.+}`
+}
+
+test "that doesn't split an edit in two" {
+  expect marked("A sat. A dog ran. The end.", "A sat. A sat. A dog ran. A dog ran. The end.")
+    == `A sat. {+A sat. A dog ran. +}A dog ran. The end.`
+}
+
+// There are few words, so that sentences often repeat, or have all of another's words in them.
+fn any_sentence(edit rng: random.Rng) -> Text {
+  var sentence: Text = ["The", "A"][rng.below(2)]
+  for _ in 0..rng.below(4) {
+    sentence.add([" dog", " old", " cat,", "\ndog"][rng.below(4)])
+  }
+
+  sentence + [" ran.", " sat."][rng.below(2)] + [" ", " ", "\n", "\n\n"][rng.below(4)]
+}
+
+fn is_whole_sentences(text: [u8]) -> Bool {
+  words = word_list(text)
+  words.is_empty() or (words[0][0] is 'A'..='Z' and words[words.size - 1].ends_with("."))
+}
+
+test "if a draft only gains or only loses sentences, each mark holds whole ones" (seed: u64) {
+  var rng = random.new(seed)
+  for _ in 0..10 {
+    var short = "", long = ""
+    for _ in 0..rng.below(12) {
+      sentence = any_sentence(edit rng)
+      long.add(sentence)
+      if rng.below(2) == 0 { short.add(sentence) }
+    }
+
+    for markup in [marked(short, long), marked(long, short)] {
+      printed = try reading(markup)
+      expect (printed.deleted + printed.inserted).all(text => is_whole_sentences(text))
+    }
+  }
 }
 
 test "with only words marked, the first draft's words stay apart" {

@@ -17,6 +17,65 @@ pub spec fn keeps_same_words(words: [WordId], was: [Size], now: [Size]) -> Bool 
     and every k in 0..now.size { words[now[k]] == words[was[k]] }
 }
 
+// The draft's sentences that have no changed word, each as a range of indexes into `kept`.
+pub fn unchanged_sentences(prose: Prose, kept: [Size]) -> List<Run> {
+  var sentences = List<Run>(), first: Size? = none
+  for at, position in kept {
+    if prose.starts_sentence(position) {
+      first = at
+    } else if at == 0 or kept[at - 1] + 1 < position {
+      first = none
+    }
+
+    if first is some(start) and prose.starts_sentence(position + 1) {
+      sentences.push(Run { first: start, next: at + 1 })
+    }
+  }
+
+  sentences
+}
+
+// The search may find an old sentence's words scattered over new ones, though the sentence itself
+// is there too. This turns `It {+rained. Work +}is done.{+ It is done. Go.+}` into
+// `{+It rained. Work is done. +}It is done.{+ Go.+}`. `sentences` are the other draft's unchanged
+// ones.
+pub fn reunite(prose: Prose, edit kept: [Size], sentences: [Run]) {
+  proved require is_selection(kept, prose.words.size)
+  claim keeps_same_words(prose.words, old kept, kept)
+
+  // A sentence may stand between another and its copy. So each first goes to its first copy, which
+  // makes room for those after it, and then to its last, which makes room for those before. If that
+  // splits a run, sliding can join it again, since it tries moving forward first.
+  for sentence in sentences {
+    room = prose.room(kept, sentence)
+    for position in room.first..room.next - sentence.size() + 1 {
+      if keep_sentence_at(prose, edit kept, sentence, position) { break }
+    }
+  }
+
+  for sentence in reverse sentences {
+    room = prose.room(kept, sentence)
+    for position in reverse room.first..room.next - sentence.size() + 1 {
+      if keep_sentence_at(prose, edit kept, sentence, position) { break }
+    }
+  }
+}
+
+// The positions that some kept words can take, without passing any others.
+fn Prose.room(self, kept: [Size], indexes: Run) -> Run {
+  Run { first: @run(kept, indexes.first).first, next: @run(kept, indexes.next).next }
+}
+
+fn keep_sentence_at(prose: Prose, edit kept: [Size], sentence: Run, position: Size) -> Bool {
+  proved require is_selection(kept, prose.words.size)
+  proved require prose.room(kept, sentence).first <= position
+  proved require position + sentence.size() <= prose.room(kept, sentence).next
+  claim keeps_same_words(prose.words, old kept, kept)
+
+  prose.is_whole_sentences(Run { first: position, next: position + sentence.size() })
+    and keep_at(prose, edit kept, sentence.first, sentence.size(), position)
+}
+
 // Moves one draft's changed words. `is_changed_opposite` says which gaps have a change in the
 // other.
 pub fn slide(prose: Prose, edit kept: [Size], is_changed_opposite: [Bool]) {

@@ -90,3 +90,13 @@ test "a run that could slide to whole sentences is left as whole sentences" (see
     }))
   }
 }
+
+test "a sentence is unchanged only if all of its words are kept" {
+  // There are three sentences, of two words, three and one.
+  boundaries = [Boundary.paragraph, :word, :sentence, :clause, :word, :sentence, :paragraph]
+  prose = Prose { words: [0, 1, 2, 3, 4, 5], boundaries }
+  expect unchanged_sentences(prose, [0, 1, 2, 4, 5])
+    == [Run { first: 0, next: 2 }, Run { first: 4, next: 5 }]
+  expect unchanged_sentences(prose, [1, 2, 3, 4]) == [Run { first: 1, next: 4 }]
+  expect unchanged_sentences(prose, [0, 3, 4]).is_empty()
+}

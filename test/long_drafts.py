@@ -1,7 +1,8 @@
 #!/usr/bin/env python3
 """Runs the built program, $PROGRAM, on drafts of up to a million words.
 
-Each run's output is read back into both drafts, and its marked words are counted.
+Each run's output is read back into both drafts, and its marked words are counted. Where the old
+table is too large, the fewest edits are known by construction, or worked out here in another way.
 """
 import os
 import random
@@ -32,21 +33,39 @@ def marked_words(markup, group):
     return sum(len((found[group] or b"").split()) for found in MARKUP.finditer(markup))
 
 
-def check(name, before, after, verdict, expected_counts=None):
+def fewest_edits(before, after):
+    """The words to delete and insert, by Hyyro's form of the table, which keeps a row as bits."""
+    short, long = sorted([before.split(), after.split()], key=len)
+    matches = {}
+    for at, word in enumerate(short):
+        matches[word] = matches.get(word, 0) | 1 << at
+
+    row = ones = (1 << len(short)) - 1
+    for word in long:
+        matched = row & matches.get(word, 0)
+        row = ((row + matched) | (row - matched)) & ones
+
+    kept = len(short) - bin(row).count("1")
+    return len(before.split()) - kept, len(after.split()) - kept
+
+
+def check(name, before, after, verdict, expected_counts=None, words_only=False):
+    expected_counts = expected_counts or fewest_edits(before, after)
     for path, text in ("first", before), ("second", after):
         with open(path, "wb") as file:
             file.write(text)
 
-    command = [os.environ["PROGRAM"], "first", "second"]
+    command = [os.environ["PROGRAM"], "first", "second"] + ["--words-only"] * words_only
     run = subprocess.run(command, capture_output=True, check=True, timeout=MAX_SECONDS)
-    assert read_back(run.stdout, 1) == before, name
+    first = read_back(run.stdout, 1)
+    assert first.split() == before.split() if words_only else first == before, name
     assert read_back(run.stdout, 2) == after, name
 
     deleted, inserted = marked_words(run.stdout, 1), marked_words(run.stdout, 2)
     noun = "word" if deleted == 1 else "words"
     summary = f"{deleted:,} {noun} deleted, {inserted:,} inserted. {verdict}\n"
     assert run.stderr.decode() == summary, (name, run.stderr, summary)
-    assert expected_counts in (None, (deleted, inserted)), (name, deleted, inserted)
+    assert (deleted, inserted) == expected_counts, (name, deleted, inserted, expected_counts)
     return run.stdout
 
 
@@ -71,17 +90,46 @@ def long_report():
     assert len(re.findall(rb"\. \[-The [^.]*\. -\]", markup)) == 250
 
 
+def revised(words, vocabulary):
+    """Cuts, adds, moves, repeats and reverses passages of very different lengths."""
+    words = list(words)
+    for _ in range(400):
+        at, size = rng.randrange(len(words)), rng.choice([1, 1, 2, 5, 20, 200])
+        passage = words[at : at + size]
+        new = rng.choices(vocabulary, k=rng.randrange(size + 1))
+        words[at : at + size] = rng.choice([[], new, new + passage, passage * 2, passage[::-1]])
+        if rng.random() < 0.2:
+            to = rng.randrange(len(words))
+            words[to:to] = passage
+    return words
+
+
+def wrapped(words):
+    return b"".join(word + rng.choice([b" "] * 8 + [b"\n", b"\n\n"]) for word in words)
+
+
+def irregular_revision(name, vocabulary):
+    words = rng.choices(vocabulary, k=60_000)
+    before, after = wrapped(words), wrapped(revised(words, vocabulary))
+    counts = fewest_edits(before, after)
+    check(name, before, after, TOO_LONG, counts)
+    check(name + ", words only", before, after, TOO_LONG, counts, words_only=True)
+
+
 def awkward_bytes(size):
     return bytes(rng.choices(b"[]{}-+\\ \r\n\0\xa3.a", k=size))
 
 
 long_report()
+irregular_revision("an irregular revision", VOCABULARY + [b"The", b"end."] * 200)
+irregular_revision("one with few different words", [b"No", b"No.", b"Yes."])
 check("the largest table", sentence(4095), sentence(4095), AGREES)
 check("unrelated drafts", sentence(20_000), sentence(20_000), TOO_LONG)
 check("a far shorter first draft", sentence(50), sentence(1_000_000), TOO_LONG)
 check("a far shorter second draft", b"b " * 1_000_000, b"a " * 50, TOO_LONG, (1_000_000, 50))
 check("an empty draft", b"", b"a " * 1_000_000, AGREES, (0, 1_000_000))
 check("one word repeated", b"a " * 1_000_000, (b"a " * 999 + b"b ") * 1000, TOO_LONG, (1000, 1000))
+check("one sentence repeated", b"No. " * 500_000, b"No. " * 1_000_000, TOO_LONG, (0, 500_000))
 check("marks in the text", awkward_bytes(20_000), awkward_bytes(20_000), AGREES)
 
 megabytes = resource.getrusage(resource.RUSAGE_CHILDREN).ru_maxrss // 1024

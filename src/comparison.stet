@@ -1,8 +1,8 @@
 // Compares two drafts, from their words to the edits.
-import ./alignment { changed_gaps, is_selection }
+import ./alignment { Alignment, changed_gaps, is_selection }
 import ./boundaries { boundaries }
 import ./draft { Draft, word_ids }
-import ./edits { Marking, Piece, text_without }
+import ./edits { Marking, Piece, lines_up, text_without }
 import ./myers
 import ./slide { Prose, keeps_same_words, reunite, slide, unchanged_sentences }
 
@@ -23,6 +23,14 @@ pub fn compare(before: Draft, after: Draft, marking: Marking) -> Comparison {
   // Sliding leaves the counts as the search found them.
   claim result.counts.deleted == before.words.size - kept_by_search(before, after)
   claim result.counts.inserted == after.words.size - kept_by_search(before, after)
+
+  // No other way to line up the words, such as the old comparer's, changes fewer.
+  claim every other: Alignment {
+    if lines_up(other, before, after) {
+      result.counts.deleted <= before.words.size - other.before.size
+        and result.counts.inserted <= after.words.size - other.after.size
+    }
+  }
 
   (before_ids, after_ids) = word_ids(before, after)
   var alignment = myers.align(before_ids, after_ids)

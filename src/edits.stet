@@ -18,7 +18,7 @@ pub spec fn text_without(pieces: [Piece], skipped: Change) -> [u8] {
 }
 
 // The kept words have the same bytes in both drafts, and are in the same order.
-spec fn lines_up(alignment: Alignment, before: Draft, after: Draft) -> Bool {
+pub spec fn lines_up(alignment: Alignment, before: Draft, after: Draft) -> Bool {
   alignment.before.size == alignment.after.size
     and is_selection(alignment.before, before.words.size)
     and is_selection(alignment.after, after.words.size)

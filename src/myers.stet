@@ -5,17 +5,32 @@
 // A step right deletes a word, a step down inserts one, and a diagonal step keeps one for free.
 // Searching from both corners at once finds a point halfway along a cheapest path, and the parts on
 // either side of that point are then solved in the same way.
+part proofs/myers
+
 import ./alignment { Alignment }
 import ./draft { WordId }
 import ./ends { common_head, common_tail }
+import ./grid {
+  along_diagonal, edits_to, either_side, fewest_edits, is_on_the_way, matches, most_kept,
+  none_keeps_more, one_step, point_after, reversing_keeps_as_many, within_most,
+}
 
 // Keeps as many words as possible.
 pub fn align(before: [WordId], after: [WordId]) -> Alignment {
   claim result.is_valid(before, after)
+  claim every other: Alignment {
+    if other.is_valid(before, after) { other.before.size <= result.before.size }
+  }
 
   var alignment = Alignment {}
   corner = Point { x: before.size, y: after.size }
   align_between(before, after, Point { x: 0, y: 0 }, corner, edit alignment)
+  prove every other: Alignment {
+    if other.is_valid(before, after) { other.before.size <= most_kept(before, after) }
+  } by {
+    none_keeps_more(before, after, other)
+  }
+
   alignment
 }
 
@@ -42,13 +57,17 @@ fn align_between(
   edit alignment: Alignment,
 ) {
   proved require is_valid_up_to(alignment, before, after, from)
+  proved require from.x <= to.x <= before.size and from.y <= to.y <= after.size
   claim is_valid_up_to(alignment, before, after, to)
+  claim alignment.before.size
+    >= old alignment.before.size + most_kept(before[from.x..to.x], after[from.y..to.y])
 
   head = common_head(before[from.x..to.x], after[from.y..to.y])
   start = Point { x: from.x + head, y: from.y + head }
   tail = common_tail(before[start.x..to.x], after[start.y..to.y])
   end = Point { x: to.x - tail, y: to.y - tail }
 
+  proof ends_can_be_kept(before[from.x..to.x], after[from.y..to.y], head, tail)
   keep_run(from, head, edit alignment)
   prove is_valid_up_to(alignment, before, after, start)
   if start.x < end.x and start.y < end.y {
@@ -68,9 +87,11 @@ fn keep_run(from: Point, count: Size, edit alignment: Alignment) {
   }
 }
 
-// Returns a point on a cheapest path that has half of the path's edits on each side. Neither list
-// may be empty, and they have to differ in their first words and in their last.
+// Returns a point on a cheapest path that has half of the path's edits on each side.
 fn halfway_point(a: [WordId], b: [WordId]) -> Point {
+  proved require a.size > 0 and b.size > 0 and a[0] != b[0] and a[a.size - 1] != b[b.size - 1]
+  claim is_on_cheapest_path(a, b, result)
+
   // The search from the far corner is the same search on the reversed words.
   reversed_a = a.reversed()
   reversed_b = b.reversed()
@@ -79,17 +100,37 @@ fn halfway_point(a: [WordId], b: [WordId]) -> Point {
   // The number of edits is odd just when the total of the sizes is, which tells whose turn it will
   // be when the searches meet.
   is_odd = (a.size + b.size) % 2 == 1
+  proof starts_right(a, b)
+  proof starts_right(reversed_a, reversed_b)
   loop {
+    invariant forward.is_right(a, b) and backward.is_right(reversed_a, reversed_b)
+    invariant forward.edits == backward.edits and 2 * forward.edits < fewest_edits(a, b)
+
     forward.advance(a, b)
-    if is_odd and forward.meeting(backward, a.size, b.size) is some(point) { return point }
+    if is_odd and forward.meeting(backward, a.size, b.size) is some(point) {
+      proof meet_on_cheapest_path(a, b, forward, backward, point)
+      return point
+    }
+
+    prove forward.edits + backward.edits < fewest_edits(a, b) by {
+      if is_odd { meet_in_time(a, b, forward, backward) }
+    }
+
     backward.advance(reversed_a, reversed_b)
-    if not is_odd and forward.meeting(backward, a.size, b.size) is some(point) { return point }
+    if not is_odd and forward.meeting(backward, a.size, b.size) is some(point) {
+      proof meet_on_cheapest_path(a, b, forward, backward, point)
+      return point
+    }
+
+    prove forward.edits + backward.edits < fewest_edits(a, b) by {
+      if not is_odd { meet_in_time(a, b, forward, backward) }
+    }
   }
 }
 
 // How far a search has got with the edits that it has spent. The point (x, y) is on the diagonal
 // x - y, and a search is on every second one: `furthest_x[i]` is for the diagonal `low + 2 * i`.
-type Frontier { furthest_x: List<u32> = [0], low: Int = 0 }
+type Frontier { furthest_x: List<u32> = [0], low: Int = 0, edits: Size = 0 }
 
 fn Frontier.high(self) -> Int { @low + 2 * (@furthest_x.size - 1) }
 
@@ -97,14 +138,32 @@ fn Frontier.x_on(self, diagonal: Int) -> Int { @furthest_x[(diagonal - @low) / 2
 
 // Spends one more edit, which takes the search one diagonal further on each side.
 fn Frontier.advance(edit self, a: [WordId], b: [WordId]) {
+  proved require @is_right(a, b)
+  claim @is_right(a, b) and @edits == old @edits + 1
+
   @furthest_x.push(0)
   @low -= 1
+  @edits += 1
   spend_edit(edit @furthest_x, @low, a, b)
+  prove every i in 0..@furthest_x.size {
+    is_furthest(a, b, @edits, @low + 2 * i, @furthest_x[i])
+  } by {
+    next_is_furthest(a, b, old self, i, @furthest_x[i])
+  }
 
   // A search that steps off the grid had already reached its edge, and following that edge is
   // cheaper than any path from here. Dropping these keeps it quick when one draft is far shorter.
-  while @x_on(@high()) > a.size { _ = @furthest_x.pop() }
+  while @x_on(@high()) > a.size {
+    invariant are_furthest(a, b, @edits, @low, @furthest_x)
+
+    proof off_grid_is_useless(a, b, @edits, @high(), @x_on(@high()))
+    _ = @furthest_x.pop()
+  }
+
   while @x_on(@low) - @low > b.size {
+    invariant are_furthest(a, b, @edits, @low, @furthest_x)
+
+    proof off_grid_is_useless(a, b, @edits, @low, @x_on(@low))
     _ = @furthest_x.remove(0)
     @low += 2
   }
@@ -114,13 +173,20 @@ fn Frontier.advance(edit self, a: [WordId], b: [WordId]) {
 // which were in its own place and the one before, and then followed for as long as the words match.
 fn spend_edit(edit furthest_x: [u32], low: Int, a: [WordId], b: [WordId]) {
   require -(1 << 48) <= low <= 1 << 48  // This spares the loop its overflow guards.
+  claim every i in 0..furthest_x.size { is_next(a, b, low, old furthest_x, i, furthest_x[i]) }
 
   var after_deletion = 0
   for i in 0..furthest_x.size {
+    invariant every j in 0..i { is_next(a, b, low, old furthest_x, j, furthest_x[j]) }
+    invariant every j in i..furthest_x.size { furthest_x[j] == (old furthest_x)[j] }
+    invariant after_deletion == if i == 0 { 0 } else { (old furthest_x)[i - 1] + 1 }
+
     after_insertion = Int(furthest_x[i])
     var x = max(after_deletion, after_insertion)
     var y = x - (low + 2 * i)
     while x < a.size and 0 <= y < b.size and a[x] == b[y] {
+      invariant y == x - (low + 2 * i) and is_free(a, b, low + 2 * i, entry(old furthest_x, i), x)
+
       x += 1
       y += 1
     }
@@ -132,6 +198,13 @@ fn spend_edit(edit furthest_x: [u32], low: Int, a: [WordId], b: [WordId]) {
 
 // Returns a point of this search that the search from the far corner has reached or passed.
 fn Frontier.meeting(self, backward: Frontier, width: Size, height: Size) -> Point? {
+  proved require (@low + backward.low + width + height) % 2 == 0
+  claim if result is some(point) {
+    meet_at(self, backward, width, height, point)
+  } else {
+    are_apart(self, backward, width, height)
+  }
+
   if largest(@furthest_x) + largest(backward.furthest_x) < width { return none }
 
   mirror = width - height  // Our diagonal d is the other search's `mirror - d`.
@@ -145,6 +218,8 @@ fn Frontier.meeting(self, backward: Frontier, width: Size, height: Size) -> Poin
 
 // This is vectorized, so it rules out a meeting much faster than a look at each diagonal does.
 simd fn largest(xs: [u32]) -> Int {
+  claim every i in 0..xs.size { xs[i] <= result }
+
   var top: u32 = 0
   for x in xs { top = max(top, x) }
   top

@@ -1,6 +1,10 @@
 // A draft's bytes and its words, as the old C splitter finds them.
+part proofs/draft
+
 import ./old_comparer { OldComparer, Span }
-import ./words { is_spacing }
+import ./words {
+  is_all_spacing, is_one_word, is_spacing, spacing_has_no_words, words_join, words_of,
+}
 
 // Nothing is proved about C, so the `where` checks its answer.
 pub type Draft { pub readonly text: [u8], pub readonly words: List<Span> }
@@ -22,7 +26,14 @@ fn are_whole_words(words: [Span], text: [u8]) -> Bool {
   }
 }
 
-pub fn Draft.split(text: [u8]) -> Draft { Draft { text, words: OldComparer.split(text) } }
+pub fn Draft.split(text: [u8]) -> Draft {
+  claim result.text == text
+  claim words_of(text) == result.word_list(0, result.words.size)
+
+  draft = Draft { text, words: OldComparer.split(text) }
+  proof has_its_words(draft, 0, draft.words.size)
+  draft
+}
 
 pub fn Draft.word(self, position: Size) -> [u8] {
   @text[@words[position].start..@words[position].end]
@@ -39,6 +50,14 @@ pub fn Draft.spacing_start(self, position: Size) -> Size {
 
 pub fn Draft.spacing_end(self, position: Size) -> Size {
   if position == @words.size { @text.size } else { @words[position].start }
+}
+
+// The words from the position `first` up to `next`.
+pub spec fn Draft.word_list(self, first: Int, next: Int) -> List<List<u8>> {
+  require 0 <= first <= next <= @words.size
+  claim result.size == next - first
+
+  range_list(first, next).map(position => @text[@words[position].start..@words[position].end])
 }
 
 // Stands for a word's spelling, so that comparing two words is comparing two numbers.

@@ -1,8 +1,31 @@
 // What a word is: a run of bytes between ASCII white space.
+part proofs/words
 
 // Unlike std's `is_space`, this includes the vertical tab, as the old splitter does.
 pub fn is_spacing(byte: u8) -> Bool { byte is '\t'..='\r' | ' ' }
 
 pub fn is_blank(text: [u8]) -> Bool {
   every i in 0..text.size { is_spacing(text[i]) }
+}
+
+// A text's words, in order. Claims use this, so that they don't depend on the splitter.
+pub spec fn words_of(text: [u8]) -> List<List<u8>> {
+  claim if text.size > 0 and not is_spacing(text[text.size - 1]) { result.size > 0 }
+
+  byte = text.last() else return []
+  earlier = words_of(text[..text.size - 1])
+  if is_spacing(byte) { return earlier }
+  if text.size == 1 or is_spacing(text[text.size - 2]) { return earlier + [[byte]] }
+  earlier[..earlier.size - 1] + [earlier[earlier.size - 1] + [byte]]
+}
+
+pub spec fn is_all_spacing(text: [u8]) -> Bool {
+  every i in 0..text.size { is_spacing(text[i]) }
+}
+
+// This text can go next to a word on the given sides, and won't run into it or let two words touch.
+pub spec fn is_set_apart(text: [u8], follows_word: Bool, precedes_word: Bool) -> Bool {
+  if text.size == 0 { return not (follows_word and precedes_word) }
+  (not follows_word or is_spacing(text[0]))
+    and (not precedes_word or is_spacing(text[text.size - 1]))
 }

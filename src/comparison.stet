@@ -2,9 +2,10 @@
 import ./alignment { Alignment, changed_gaps, is_selection }
 import ./boundaries { boundaries }
 import ./draft { Draft, word_ids }
-import ./edits { Marking, Piece, lines_up, text_without }
+import ./edits { Marking, Piece, lines_up, text_without, words_in }
 import ./myers
 import ./slide { Prose, keeps_same_words, reunite, slide, unchanged_sentences }
+import ./words { words_of }
 
 // How many words a method deletes and inserts.
 pub data Counts { deleted: Size, inserted: Size }
@@ -19,6 +20,12 @@ spec fn kept_by_search(before: Draft, after: Draft) -> Int {
 pub fn compare(before: Draft, after: Draft, marking: Marking) -> Comparison {
   claim if marking == :all_changes { text_without(result.pieces, :inserted) == before.text }
   claim text_without(result.pieces, :deleted) == after.text
+  claim words_of(text_without(result.pieces, :inserted)) == words_of(before.text)
+
+  // The counts are those of the words that are marked, and no mark cuts a word in two.
+  claim words_in(result.pieces, :deleted) == result.counts.deleted
+  claim words_in(result.pieces, :inserted) == result.counts.inserted
+  claim words_in(result.pieces, :kept) == before.words.size - result.counts.deleted
 
   // Sliding leaves the counts as the search found them.
   claim result.counts.deleted == before.words.size - kept_by_search(before, after)

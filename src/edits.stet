@@ -1,8 +1,13 @@
 // Turns an alignment of words into edits of bytes, which cover the spacing too.
+part proofs/edits
+
 import ./alignment { Alignment, is_selection, run_in_gap }
-import ./draft { Draft }
+import ./draft { Draft, has_its_words, spacing_is_blank, spans_rise, word_is_whole }
 import ./ends { common_head, common_tail }
-import ./words { is_blank }
+import ./words {
+  is_all_spacing, is_blank, is_set_apart, padding_adds_no_words, spacing_has_no_words,
+  words_join_around, words_of,
+}
 
 pub type Change = kept | deleted | inserted
 pub data Piece { change: Change, text: [u8] }
@@ -15,6 +20,11 @@ pub type Marking = all_changes | words_only
 // gives the result of applying them.
 pub spec fn text_without(pieces: [Piece], skipped: Change) -> [u8] {
   pieces.flat_map(piece => if piece.change == skipped { [] } else { piece.text })
+}
+
+// How many words are in the pieces of one kind.
+pub spec fn words_in(pieces: [Piece], change: Change) -> Int {
+  pieces.sum(piece => if piece.change == change { words_of(piece.text).size } else { 0 })
 }
 
 // The kept words have the same bytes in both drafts, and are in the same order.
@@ -32,42 +42,87 @@ pub fn pieces(before: Draft, after: Draft, alignment: Alignment, marking: Markin
   proved require lines_up(alignment, before, after)
   claim if marking == :all_changes { text_without(result, :inserted) == before.text }
   claim text_without(result, :deleted) == after.text
+  claim words_of(text_without(result, :inserted)) == words_of(before.text)
+
+  // The marks hold as many words as the alignment changes. The rest are counted too, since a mark
+  // that began or ended inside a word would leave one too many.
+  claim words_in(result, :deleted) == before.words.size - alignment.before.size
+  claim words_in(result, :inserted) == after.words.size - alignment.after.size
+  claim words_in(result, :kept) == alignment.before.size
 
   var pieces = List<Piece>()
   var done: Size = 0  // The pieces so far cover this many bytes of the second draft.
   for gap in 0..alignment.before.size + 1 {
     invariant done <= covered(after, alignment.after, gap)
+    invariant gap > 0 or pieces.is_empty()
     invariant text_without(pieces, :deleted) == after.text[..done]
-    invariant if marking == :all_changes {
-      text_without(pieces, :inserted) + after.text[done..covered(after, alignment.after, gap)]
-        == before.text[..covered(before, alignment.before, gap)]
-    }
+    invariant reads_as(
+      text_without(pieces, :inserted) + after.text[done..covered(after, alignment.after, gap)],
+      before.text[..covered(before, alignment.before, gap)],
+      marking,
+    )
+    invariant words_in(pieces, :deleted) == changed_before(before, alignment.before, gap)
+    invariant words_in(pieces, :inserted) == changed_before(after, alignment.after, gap)
+    invariant words_in(pieces, :kept)
+        + words_of(after.text[done..covered(after, alignment.after, gap)]).size
+      == min(gap, alignment.before.size)
 
     old_gap = gap_text(before, alignment.before, gap)
     new_gap = gap_text(after, alignment.after, gap)
-    if old_gap.text == new_gap.text { continue }
+    spec word = word_after(after, alignment.after, gap)
+    spec pending = after.text[done..new_gap.start]
+    spec first = text_without(pieces, :inserted) + pending
+    prove word == word_after(before, alignment.before, gap)
+    prove before.text[..covered(before, alignment.before, gap + 1)]
+      == before.text[..old_gap.start] + old_gap.text + word
+    if old_gap.text == new_gap.text and is_blank(new_gap.text) {
+      proof spacing_has_no_words(new_gap.text)
+      proof words_join_around(pending, new_gap.text, word)
+      proof still_reads_as(
+        first,
+        new_gap.text,
+        before.text[..old_gap.start],
+        old_gap.text,
+        word,
+        marking,
+      )
+      prove after.text[done..covered(after, alignment.after, gap + 1)]
+        == pending + new_gap.text + word
+      prove text_without(pieces, :inserted)
+          + after.text[done..covered(after, alignment.after, gap + 1)]
+        == first + new_gap.text + word
+      continue
+    }
 
     exact = exact_edit(old_gap, new_gap)
     shown = if marking == :words_only { without_spacing_changes(exact, new_gap) } else { exact }
+    spec head = new_gap.text[..shown.head]
+    spec tail = new_gap.text[new_gap.text.size - shown.tail..]
+    proof only_spacing_is_left(new_gap.text, shown.head, shown.tail)
+    proof padding_adds_no_words([], pending, head)
+    proof padding_adds_no_words(head, shown.deleted, tail)
+    proof padding_adds_no_words(tail, word, [])
+    proof still_reads_as(
+      first,
+      shown.first_text(new_gap),
+      before.text[..old_gap.start],
+      old_gap.text,
+      word,
+      marking,
+    )
+    prove after.text[done..new_gap.start + shown.head] == pending + head
     add(edit pieces, :kept, after.text[done..new_gap.start + shown.head])
     add(edit pieces, :deleted, shown.deleted)
     add(edit pieces, :inserted, new_gap.text[shown.head..new_gap.text.size - shown.tail])
     done = new_gap.start + new_gap.text.size - shown.tail
+    prove after.text[done..covered(after, alignment.after, gap + 1)] == tail + word
+    prove text_without(pieces, :inserted)
+        + after.text[done..covered(after, alignment.after, gap + 1)]
+      == first + shown.first_text(new_gap) + word
   }
 
   add(edit pieces, :kept, after.text[done..])
   pieces
-}
-
-// Where a gap starts in the text. Past the last gap, it's the end of the text.
-spec fn covered(draft: Draft, kept: [Size], gap: Int) -> Int {
-  if gap == 0 {
-    0
-  } else if gap > kept.size {
-    draft.text.size
-  } else {
-    draft.words[kept[gap - 1]].end
-  }
 }
 
 fn add(edit pieces: List<Piece>, change: Change, text: [u8]) {
@@ -78,6 +133,11 @@ fn add(edit pieces: List<Piece>, change: Change, text: [u8]) {
       == text_without(old pieces, skipped) + if change == skipped { [] } else { text }
   }
 
+  claim every counted: Change {
+    words_in(pieces, counted)
+      == words_in(old pieces, counted) + if change == counted { words_of(text).size } else { 0 }
+  }
+
   if not text.is_empty() { pieces.push(Piece { change, text }) }
 }
 
@@ -86,7 +146,18 @@ fn add(edit pieces: List<Piece>, change: Change, text: [u8]) {
 data GapText { start: Size, text: [u8], first_spacing: [u8], last_spacing: [u8] }
 
 fn gap_text(draft: Draft, kept: [Size], gap: Size) -> GapText {
+  proved require is_selection(kept, draft.words.size) and gap <= kept.size
+  claim result.is_gap(draft, kept, gap)
+
   run = run_in_gap(kept, gap, draft.words.size)
+  proof has_its_words(draft, run.first, run.next)
+  proof spacing_is_blank(draft, run.first)
+  proof spacing_is_blank(draft, run.next)
+  proof spans_rise(draft, run.first, run.next)
+  prove if gap < kept.size { words_of(draft.word(run.next)).size == 1 } by {
+    word_is_whole(draft, run.next)
+  }
+
   start = draft.spacing_start(run.first)
   GapText {
     start,
@@ -102,13 +173,33 @@ data GapEdit { head: Size, deleted: [u8], tail: Size }
 
 // Only spacing is shared, so that a changed word is always marked whole.
 fn exact_edit(old_gap: GapText, new_gap: GapText) -> GapEdit {
+  proved require old_gap.has_its_spacing() and new_gap.has_its_spacing()
+  claim result.leaves_only_spacing(new_gap) and result.first_text(new_gap) == old_gap.text
+  claim words_of(result.deleted) == words_of(old_gap.text)
+
   head = common_head(old_gap.first_spacing, new_gap.first_spacing)
   left = min(old_gap.text.size, new_gap.text.size) - head
   tail = min(common_tail(old_gap.last_spacing, new_gap.last_spacing), left)
+  proof only_spacing_is_left(old_gap.text, head, tail)
   GapEdit { head, deleted: old_gap.text[head..old_gap.text.size - tail], tail }
 }
 
 fn without_spacing_changes(exact: GapEdit, new_gap: GapText) -> GapEdit {
+  proved require new_gap.has_its_spacing() and exact.leaves_only_spacing(new_gap)
+  claim result.leaves_only_spacing(new_gap) and words_of(result.deleted) == words_of(exact.deleted)
+  claim every follows_word: Bool {
+    every precedes_word: Bool {
+      if is_set_apart(exact.first_text(new_gap), follows_word, precedes_word)
+          and new_gap.is_between(follows_word, precedes_word) {
+        is_set_apart(result.first_text(new_gap), follows_word, precedes_word)
+      }
+    }
+  }
+
+  prove if is_all_spacing(exact.deleted) { words_of(exact.deleted) == [] } by {
+    spacing_has_no_words(exact.deleted)
+  }
+
   var shown = exact
   if is_blank(exact.deleted) { shown.deleted = [] }
 

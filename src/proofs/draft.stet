@@ -37,3 +37,12 @@ pub proof fn word_is_whole(draft: Draft, position: Size) {
 
   is_one_word(draft.word(position))
 }
+
+pub proof fn spans_rise(draft: Draft, first: Size, next: Size) {
+  require first <= next <= draft.words.size
+  decreases next - first
+  claim draft.spacing_start(first) <= draft.spacing_start(next)
+  claim draft.spacing_end(first) <= draft.spacing_end(next)
+
+  if first < next { spans_rise(draft, first, next - 1) }
+}

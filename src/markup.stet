@@ -1,7 +1,8 @@
 // Writes edits as text: `The [-tenant-]{+landlord+} pays`.
 part proofs/markup
 
-import ./edits { Change, Piece, text_without }
+import ./edits { Change, Piece, text_without, words_in }
+import ./words { padding_adds_no_words, words_join, words_of }
 
 // The two bytes that open a change, and the two that close it.
 data Marks { open: [u8; 2], close: [u8; 2] }
@@ -27,6 +28,22 @@ pub spec fn read_back(markup: [u8], skipped: Change, inside: Change) -> [u8] {
   (if inside == skipped { [] } else { [markup[at]] }) + read_back(markup[at + 1..], skipped, inside)
 }
 
+// How many words a reader finds inside the marks of one kind.
+pub spec fn marked_words(markup: [u8], change: Change) -> Int {
+  words_of(marked_text(markup, change, :kept)).size
+}
+
+// The text of those marks, with a space after each.
+spec fn marked_text(markup: [u8], change: Change, inside: Change) -> [u8] {
+  if markup.size == 0 { return [] }
+  if markup.size >= 2 and after_mark(inside, markup[0], markup[1]) is some(next) {
+    return (if inside == change { [' '] } else { [] }) + marked_text(markup[2..], change, next)
+  }
+
+  at = if markup.size >= 2 and markup[0] == '\\' { 1 } else { 0 }
+  (if inside == change { [markup[at]] } else { [] }) + marked_text(markup[at + 1..], change, inside)
+}
+
 spec fn after_mark(inside: Change, first: u8, second: u8) -> Change? {
   match (inside, first, second) {
     (:kept, '[', '-') => :deleted
@@ -39,6 +56,8 @@ spec fn after_mark(inside: Change, first: u8, second: u8) -> Change? {
 pub fn marked_up(pieces: [Piece]) -> List<u8> {
   claim read_back(result, :inserted, :kept) == text_without(pieces, :inserted)
   claim read_back(result, :deleted, :kept) == text_without(pieces, :deleted)
+  claim marked_words(result, :deleted) == words_in(pieces, :deleted)
+  claim marked_words(result, :inserted) == words_in(pieces, :inserted)
 
   var out = List<u8>()
   for at, piece in pieces {
@@ -55,6 +74,8 @@ pub fn marked_up(pieces: [Piece]) -> List<u8> {
 
   proof reads_pieces(pieces, [], :inserted)
   proof reads_pieces(pieces, [], :deleted)
+  proof counts_pieces(pieces, :inserted)
+  proof counts_pieces(pieces, :deleted)
   out
 }
 

@@ -34,40 +34,73 @@ spec fn visible(text: [u8], skipped: Change, inside: Change) -> [u8] {
   if inside == skipped { [] } else { text }
 }
 
-proof fn reads_text(out: [u8], text: [u8], rest: [u8], skipped: Change, inside: Change) {
+// What marked_text finds of a piece.
+spec fn spaced(piece: Piece, change: Change) -> [u8] {
+  if piece.change == change { piece.text + [' '] } else { [] }
+}
+
+spec fn all_spaced(pieces: [Piece], change: Change) -> [u8] {
+  last = pieces.last() else return []
+  all_spaced(pieces[..pieces.size - 1], change) + spaced(last, change)
+}
+
+proof fn reads_text(out: [u8], text: [u8], rest: [u8], change: Change, inside: Change) {
   require not forms_mark(out + escaped(out, text), rest, inside)
   claim not forms_mark(out, escaped(out, text) + rest, inside)
-  claim read_back(escaped(out, text) + rest, skipped, inside)
-    == visible(text, skipped, inside) + read_back(rest, skipped, inside)
+  claim read_back(escaped(out, text) + rest, change, inside)
+    == visible(text, change, inside) + read_back(rest, change, inside)
+  claim marked_text(escaped(out, text) + rest, change, inside)
+    == (if inside == change { text } else { [] }) + marked_text(rest, change, inside)
 
   if text.last() is some(byte) {
     earlier = text[..text.size - 1]
     so_far = out + escaped(out, earlier)
-    reads_text(out, earlier, escaped_byte(so_far, byte) + rest, skipped, inside)
+    reads_text(out, earlier, escaped_byte(so_far, byte) + rest, change, inside)
   }
 }
 
-proof fn reads_piece(out: [u8], piece: Piece, rest: [u8], skipped: Change) {
+proof fn reads_piece(out: [u8], piece: Piece, rest: [u8], change: Change) {
   require not forms_mark(out + written_piece(out, piece), rest, :kept)
   claim not forms_mark(out, written_piece(out, piece) + rest, :kept)
-  claim read_back(written_piece(out, piece) + rest, skipped, :kept)
-    == visible(piece.text, skipped, piece.change) + read_back(rest, skipped, :kept)
+  claim read_back(written_piece(out, piece) + rest, change, :kept)
+    == visible(piece.text, change, piece.change) + read_back(rest, change, :kept)
+  claim if change != :kept {
+    marked_text(written_piece(out, piece) + rest, change, :kept)
+      == spaced(piece, change) + marked_text(rest, change, :kept)
+  }
 
   if marks(piece.change) is some(around) {
-    reads_text(out + around.open, piece.text, around.close + rest, skipped, piece.change)
+    reads_text(out + around.open, piece.text, around.close + rest, change, piece.change)
   } else {
-    reads_text(out, piece.text, rest, skipped, :kept)
+    reads_text(out, piece.text, rest, change, :kept)
   }
 }
 
-proof fn reads_pieces(pieces: [Piece], rest: [u8], skipped: Change) {
+proof fn reads_pieces(pieces: [Piece], rest: [u8], change: Change) {
   require not forms_mark(written(pieces), rest, :kept)
-  claim read_back(written(pieces) + rest, skipped, :kept)
-    == text_without(pieces, skipped) + read_back(rest, skipped, :kept)
+  claim read_back(written(pieces) + rest, change, :kept)
+    == text_without(pieces, change) + read_back(rest, change, :kept)
+  claim if change != :kept {
+    marked_text(written(pieces) + rest, change, :kept)
+      == all_spaced(pieces, change) + marked_text(rest, change, :kept)
+  }
 
   if pieces.last() is some(last) {
     earlier = pieces[..pieces.size - 1]
-    reads_piece(written(earlier), last, rest, skipped)
-    reads_pieces(earlier, written_piece(written(earlier), last) + rest, skipped)
+    reads_piece(written(earlier), last, rest, change)
+    reads_pieces(earlier, written_piece(written(earlier), last) + rest, change)
+  }
+}
+
+proof fn counts_pieces(pieces: [Piece], change: Change) {
+  spec text = all_spaced(pieces, change)
+  claim words_of(text).size == words_in(pieces, change)
+  claim text.size == 0 or text[text.size - 1] == ' '
+
+  if pieces.last() is some(last) {
+    earlier = pieces[..pieces.size - 1]
+    counts_pieces(earlier, change)
+    words_join(all_spaced(earlier, change), spaced(last, change))
+    padding_adds_no_words([], last.text, [' '])
   }
 }

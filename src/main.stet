@@ -6,7 +6,8 @@ import io
 import ./comparison { Counts, compare }
 import ./confirm { Verdict, confirm }
 import ./draft { Draft }
-import ./markup { marked_up }
+import ./markup { marked_up, marked_words, read_back }
+import ./words { words_of }
 
 // Compares two drafts word by word, and marks what was [-deleted-] and {+inserted+}.
 data Options {
@@ -34,7 +35,35 @@ fn explain(verdict: Verdict) -> Text {
   }
 }
 
+// The second draft reads back exactly. So does the first, or with --words-only, its words.
+spec fn shows(markup: [u8], before: [u8], after: [u8], words_only: Bool) -> Bool {
+  first = read_back(markup, :inserted, :kept)
+  read_back(markup, :deleted, :kept) == after
+    and if words_only { words_of(first) == words_of(before) } else { first == before }
+}
+
 fn main() -> u8 {
+  // What's printed shows the two files that were named, in that order.
+  claim before io.write_stdout(markup) {
+    any cli.read<Options>(_, _, _, _, _) returned options {
+      any io.read(first_path, _) returned first {
+        any io.read(second_path, _) returned second {
+          first_path == options.before.path()
+            and second_path == options.after.path()
+            and shows(markup, first, second, options.words_only)
+        }
+      }
+    }
+  }
+
+  // The counts that go to the old comparer's check are those of the words in the printed marks.
+  claim before confirm(_, _, counts) {
+    any io.write_stdout(markup) returned _ {
+      marked_words(markup, :deleted) == counts.deleted
+        and marked_words(markup, :inserted) == counts.inserted
+    }
+  }
+
   options = cli.read<Options>("drafts") catch e { return cli.report(e) }
   (before_text, after_text) = (
     io.read(options.before.path()),

@@ -17,6 +17,7 @@ import ./grid {
 
 // Keeps as many words as possible.
 pub fn align(before: [WordId], after: [WordId]) -> Alignment {
+  claim terminates
   claim result.is_valid(before, after)
   claim every other: Alignment {
     if other.is_valid(before, after) { other.before.size <= result.before.size }
@@ -58,6 +59,7 @@ fn align_between(
 ) {
   proved require is_valid_up_to(alignment, before, after, from)
   proved require from.x <= to.x <= before.size and from.y <= to.y <= after.size
+  decreases to.x - from.x + to.y - from.y
   claim is_valid_up_to(alignment, before, after, to)
   claim alignment.before.size
     >= old alignment.before.size + most_kept(before[from.x..to.x], after[from.y..to.y])
@@ -90,7 +92,7 @@ fn keep_run(from: Point, count: Size, edit alignment: Alignment) {
 // Returns a point on a cheapest path that has half of the path's edits on each side.
 fn halfway_point(a: [WordId], b: [WordId]) -> Point {
   proved require a.size > 0 and b.size > 0 and a[0] != b[0] and a[a.size - 1] != b[b.size - 1]
-  claim is_on_cheapest_path(a, b, result)
+  claim is_on_cheapest_path(a, b, result) and 0 < result.x + result.y < a.size + b.size
 
   // The search from the far corner is the same search on the reversed words.
   reversed_a = a.reversed()
@@ -105,6 +107,7 @@ fn halfway_point(a: [WordId], b: [WordId]) -> Point {
   loop {
     invariant forward.is_right(a, b) and backward.is_right(reversed_a, reversed_b)
     invariant forward.edits == backward.edits and 2 * forward.edits < fewest_edits(a, b)
+    decreases fewest_edits(a, b) - forward.edits
 
     forward.advance(a, b)
     if is_odd and forward.meeting(backward, a.size, b.size) is some(point) {

@@ -185,6 +185,8 @@ proof fn meet_on_cheapest_path(
 ) {
   require are_searching(a, b, forward, backward), meet_at(forward, backward, a.size, b.size, point)
   claim is_on_cheapest_path(a, b, point)
+  claim if forward.edits > 0 { point.x + point.y > 0 }
+  claim if forward.edits < fewest_edits(a, b) { point.x + point.y < a.size + b.size }
 
   (x, y) = (a.size - point.x, b.size - point.y)  // The same point, from the far corner.
   furthest = backward.furthest_x[(x - y - backward.low) / 2]
@@ -194,14 +196,15 @@ proof fn meet_on_cheapest_path(
   prove x >= 0 and y >= 0
   along_diagonal(a.reversed(), b.reversed(), x, y, furthest - x)
   either_side(a, b, point.x, point.y)
+  reversing_keeps_as_many(a, b)
 }
 
-// Lists that start with different words are at least one edit apart, and a search starts right.
+// Lists that differ at both ends are at least two edits apart, and a search starts right.
 proof fn starts_right(a: [WordId], b: [WordId]) {
-  require a.size > 0, b.size > 0, a[0] != b[0]
-  claim fewest_edits(a, b) > 0 and is_furthest(a, b, 0, 0, 0)
+  require a.size > 0, b.size > 0, a[0] != b[0], a[a.size - 1] != b[b.size - 1]
+  claim fewest_edits(a, b) >= 2 and is_furthest(a, b, 0, 0, 0)
 
-  along_diagonal(a, b, 1, 1, a.size - 1)
+  along_diagonal(a, b, 1, 1, min(a.size, b.size) - 1)
 }
 
 // The words that two lists share at their ends can all be kept.

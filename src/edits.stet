@@ -2,7 +2,7 @@
 part proofs/edits
 
 import ./alignment { Alignment, is_selection, run_in_gap }
-import ./draft { Draft, has_its_words, spacing_is_blank, spans_rise, word_is_whole }
+import ./draft { Draft, has_its_words, spacing_is_blank, word_is_whole }
 import ./ends { common_head, common_tail }
 import ./words {
   is_all_spacing, is_blank, is_set_apart, padding_adds_no_words, spacing_has_no_words,
@@ -53,7 +53,6 @@ pub fn pieces(before: Draft, after: Draft, alignment: Alignment, marking: Markin
   var pieces = List<Piece>()
   var done: Size = 0  // The pieces so far cover this many bytes of the second draft.
   for gap in 0..alignment.before.size + 1 {
-    invariant done <= covered(after, alignment.after, gap)
     invariant gap > 0 or pieces.is_empty()
     invariant text_without(pieces, :deleted) == after.text[..done]
     invariant reads_as(
@@ -86,11 +85,6 @@ pub fn pieces(before: Draft, after: Draft, alignment: Alignment, marking: Markin
         word,
         marking,
       )
-      prove after.text[done..covered(after, alignment.after, gap + 1)]
-        == pending + new_gap.text + word
-      prove text_without(pieces, :inserted)
-          + after.text[done..covered(after, alignment.after, gap + 1)]
-        == first + new_gap.text + word
       continue
     }
 
@@ -152,8 +146,6 @@ fn gap_text(draft: Draft, kept: [Size], gap: Size) -> GapText {
   run = run_in_gap(kept, gap, draft.words.size)
   proof has_its_words(draft, run.first, run.next)
   proof spacing_is_blank(draft, run.first)
-  proof spacing_is_blank(draft, run.next)
-  proof spans_rise(draft, run.first, run.next)
   prove if gap < kept.size { words_of(draft.word(run.next)).size == 1 } by {
     word_is_whole(draft, run.next)
   }
@@ -194,10 +186,6 @@ fn without_spacing_changes(exact: GapEdit, new_gap: GapText) -> GapEdit {
         is_set_apart(result.first_text(new_gap), follows_word, precedes_word)
       }
     }
-  }
-
-  prove if is_all_spacing(exact.deleted) { words_of(exact.deleted) == [] } by {
-    spacing_has_no_words(exact.deleted)
   }
 
   var shown = exact

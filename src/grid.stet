@@ -132,7 +132,6 @@ proof fn step_back(a: [WordId], b: [WordId], x: Int, y: Int) {
     >= cell(a, b, x, y) + cell_from(a, b, x, y)
 
   one_step(a.reversed(), b.reversed(), a.size - to.0, b.size - to.1)
-  prove matches(a, b, x - 1, y - 1) == matches(a.reversed(), b.reversed(), a.size - x, b.size - y)
 }
 
 proof fn within_reversed(a: [WordId], b: [WordId], x: Int, y: Int) {
@@ -151,8 +150,6 @@ pub proof fn reversing_keeps_as_many(a: [WordId], b: [WordId]) {
 
   within_reversed(a, b, a.size, b.size)
   within_reversed(a.reversed(), b.reversed(), a.size, b.size)
-  reversed_twice(a)
-  reversed_twice(b)
 }
 
 // The two cells at a point are the answers for the words on either side of it.
@@ -164,8 +161,6 @@ pub proof fn either_side(a: [WordId], b: [WordId], x: Int, y: Int) {
   same_start(a, b, x, y, x, y)
   same_start(a.reversed(), b.reversed(), a.size - x, b.size - y, a.size - x, b.size - y)
   reversing_keeps_as_many(a[x..], b[y..])
-  prove a[x..].reversed() == a.reversed()[..a.size - x]
-  prove b[y..].reversed() == b.reversed()[..b.size - y]
 }
 
 // Where a cheapest path to (x, y) is when it has spent `edits`.

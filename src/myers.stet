@@ -71,7 +71,7 @@ fn align_between(
 
   proof ends_can_be_kept(before[from.x..to.x], after[from.y..to.y], head, tail)
   keep_run(from, head, edit alignment)
-  prove is_valid_up_to(alignment, before, after, start)
+  prove is_valid_up_to(alignment, before, after, start)  // Without this, the proof is far slower.
   if start.x < end.x and start.y < end.y {
     offset = halfway_point(before[start.x..end.x], after[start.y..end.y])
     middle = Point { x: start.x + offset.x, y: start.y + offset.y }
@@ -105,6 +105,7 @@ fn halfway_point(a: [WordId], b: [WordId]) -> Point {
   proof starts_right(a, b)
   proof starts_right(reversed_a, reversed_b)
   loop {
+    // Both searches are right so far, and too short to have met.
     invariant forward.is_right(a, b) and backward.is_right(reversed_a, reversed_b)
     invariant forward.edits == backward.edits and 2 * forward.edits < fewest_edits(a, b)
     decreases fewest_edits(a, b) - forward.edits
@@ -125,6 +126,7 @@ fn halfway_point(a: [WordId], b: [WordId]) -> Point {
       return point
     }
 
+    // As above, either they were seen to be apart, or the total has the wrong parity.
     prove forward.edits + backward.edits < fewest_edits(a, b) by {
       if not is_odd { meet_in_time(a, b, forward, backward) }
     }
@@ -157,8 +159,6 @@ fn Frontier.advance(edit self, a: [WordId], b: [WordId]) {
   // A search that steps off the grid had already reached its edge, and following that edge is
   // cheaper than any path from here. Dropping these keeps it quick when one draft is far shorter.
   while @x_on(@high()) > a.size {
-    invariant are_furthest(a, b, @edits, @low, @furthest_x)
-
     proof off_grid_is_useless(a, b, @edits, @high(), @x_on(@high()))
     _ = @furthest_x.pop()
   }
@@ -181,15 +181,11 @@ fn spend_edit(edit furthest_x: [u32], low: Int, a: [WordId], b: [WordId]) {
   var after_deletion = 0
   for i in 0..furthest_x.size {
     invariant every j in 0..i { is_next(a, b, low, old furthest_x, j, furthest_x[j]) }
-    invariant every j in i..furthest_x.size { furthest_x[j] == (old furthest_x)[j] }
-    invariant after_deletion == if i == 0 { 0 } else { (old furthest_x)[i - 1] + 1 }
 
     after_insertion = Int(furthest_x[i])
     var x = max(after_deletion, after_insertion)
     var y = x - (low + 2 * i)
     while x < a.size and 0 <= y < b.size and a[x] == b[y] {
-      invariant y == x - (low + 2 * i) and is_free(a, b, low + 2 * i, entry(old furthest_x, i), x)
-
       x += 1
       y += 1
     }

@@ -9,17 +9,13 @@ pub proof fn has_its_words(draft: Draft, first: Size, next: Size) {
   claim words_of(draft.text[draft.spacing_start(first)..draft.spacing_end(next)])
     == draft.word_list(first, next)
 
-  spacing_is_blank(draft, next)
   spacing_has_no_words(draft.spacing(next))
   if first < next {
     has_its_words(draft, first, next - 1)
     spacing_is_blank(draft, next - 1)
     word_is_whole(draft, next - 1)
     earlier = draft.text[draft.spacing_start(first)..draft.spacing_end(next - 1)]
-    words_join(earlier, draft.word(next - 1))
     words_join(earlier + draft.word(next - 1), draft.spacing(next))
-    prove draft.text[draft.spacing_start(first)..draft.spacing_end(next)]
-      == earlier + draft.word(next - 1) + draft.spacing(next)
     prove draft.word_list(first, next) == draft.word_list(first, next - 1) + [draft.word(next - 1)]
   }
 }
@@ -36,13 +32,4 @@ pub proof fn word_is_whole(draft: Draft, position: Size) {
   claim words_of(draft.word(position)) == [draft.word(position)]
 
   is_one_word(draft.word(position))
-}
-
-pub proof fn spans_rise(draft: Draft, first: Size, next: Size) {
-  require first <= next <= draft.words.size
-  decreases next - first
-  claim draft.spacing_start(first) <= draft.spacing_start(next)
-  claim draft.spacing_end(first) <= draft.spacing_end(next)
-
-  if first < next { spans_rise(draft, first, next - 1) }
 }

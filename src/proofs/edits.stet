@@ -91,14 +91,10 @@ proof fn still_reads_as(
   claim reads_as(read + read_gap + word, first + gap + word, marking)
 
   words_join_around(read, read_gap, word)
-  words_join_around(first, gap, word)
 }
 
 proof fn only_spacing_is_left(text: [u8], head: Int, tail: Int) {
   require head >= 0, tail >= 0, head + tail <= text.size
   require is_all_spacing(text[..head]), is_all_spacing(text[text.size - tail..])
   claim words_of(text[head..text.size - tail]) == words_of(text)
-
-  padding_adds_no_words(text[..head], text[head..text.size - tail], text[text.size - tail..])
-  prove text[..head] + text[head..text.size - tail] + text[text.size - tail..] == text
 }

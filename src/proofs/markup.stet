@@ -101,6 +101,5 @@ proof fn counts_pieces(pieces: [Piece], change: Change) {
     earlier = pieces[..pieces.size - 1]
     counts_pieces(earlier, change)
     words_join(all_spaced(earlier, change), spaced(last, change))
-    padding_adds_no_words([], last.text, [' '])
   }
 }

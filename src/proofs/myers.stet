@@ -74,13 +74,11 @@ proof fn next_is_furthest(a: [WordId], b: [WordId], was: Frontier, i: Int, x: In
   one_step(a, b, start, start - diagonal)
   if i > 0 {
     left = was.furthest_x[i - 1]
-    prove is_furthest(a, b, was.edits, diagonal - 1, left)
     along_diagonal(a, b, left + 1, left + 2 - diagonal, x - left - 1)
   }
 
   if i < was.furthest_x.size {
     above = was.furthest_x[i]
-    prove is_furthest(a, b, was.edits, diagonal + 1, above)
     along_diagonal(a, b, above + 1, above - diagonal, x - above)
   }
 }
@@ -156,6 +154,8 @@ proof fn meet_in_time(a: [WordId], b: [WordId], forward: Frontier, backward: Fro
     (x, y) = point_after(a, b, a.size, b.size, forward.edits)
     has_reached(a, b, forward, x, y)
     has_reached(a.reversed(), b.reversed(), backward, a.size - x, b.size - y)
+
+    // Both would have reached that point of a cheapest path, so they wouldn't be apart.
     i = (x - y - forward.low) / 2
     j = (a.size - x - (b.size - y) - backward.low) / 2
     prove overlap(forward, i, backward, j, a.size, b.size)
@@ -190,13 +190,10 @@ proof fn meet_on_cheapest_path(
 
   (x, y) = (a.size - point.x, b.size - point.y)  // The same point, from the far corner.
   furthest = backward.furthest_x[(x - y - backward.low) / 2]
-  prove is_furthest(a, b, forward.edits, point.x - point.y, point.x)
-  prove is_furthest(a.reversed(), b.reversed(), backward.edits, x - y, furthest)
   within_most(a, b, point.x, point.y)
-  prove x >= 0 and y >= 0
+  prove x >= 0 and y >= 0  // From off the grid, following its edge would beat the cheapest path.
   along_diagonal(a.reversed(), b.reversed(), x, y, furthest - x)
   either_side(a, b, point.x, point.y)
-  reversing_keeps_as_many(a, b)
 }
 
 // Lists that differ at both ends are at least two edits apart, and a search starts right.
@@ -218,5 +215,4 @@ proof fn ends_can_be_kept(a: [WordId], b: [WordId], head: Int, tail: Int) {
   reversing_keeps_as_many(c, d)
   along_diagonal(c.reversed(), d.reversed(), c.size - head, d.size - head, head)
   either_side(c, d, head, head)
-  prove c[head..] == a[head..a.size - tail] and d[head..] == b[head..b.size - tail]
 }

@@ -19,10 +19,7 @@ pub proof fn words_join(a: [u8], b: [u8]) {
   require a.size == 0 or b.size == 0 or is_spacing(a[a.size - 1]) or is_spacing(b[0])
   claim words_of(a + b) == words_of(a) + words_of(b)
 
-  if b.size > 0 {
-    words_join(a, b[..b.size - 1])
-    prove (a + b)[..a.size + b.size - 1] == a + b[..b.size - 1]
-  }
+  if b.size > 0 { words_join(a, b[..b.size - 1]) }
 }
 
 pub proof fn words_join_around(a: [u8], middle: [u8], b: [u8]) {
@@ -30,7 +27,6 @@ pub proof fn words_join_around(a: [u8], middle: [u8], b: [u8]) {
   claim words_of(a + middle + b) == words_of(a) + words_of(middle) + words_of(b)
 
   words_join(a, middle)
-  words_join(a + middle, b)
 }
 
 pub proof fn padding_adds_no_words(head: [u8], text: [u8], tail: [u8]) {
@@ -38,7 +34,5 @@ pub proof fn padding_adds_no_words(head: [u8], text: [u8], tail: [u8]) {
   claim words_of(head + text + tail) == words_of(text)
 
   spacing_has_no_words(head)
-  spacing_has_no_words(tail)
   words_join(head, text)
-  words_join(head + text, tail)
 }

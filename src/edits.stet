@@ -68,51 +68,35 @@ pub fn pieces(before: Draft, after: Draft, alignment: Alignment, marking: Markin
 
     old_gap = gap_text(before, alignment.before, gap)
     new_gap = gap_text(after, alignment.after, gap)
+
     spec word = word_after(after, alignment.after, gap)
-    spec pending = after.text[done..new_gap.start]
-    spec first = text_without(pieces, :inserted) + pending
+    spec pending = after.text[done..new_gap.start]  // It's kept, and isn't in a piece yet.
+    spec read = text_without(pieces, :inserted) + pending
+    spec first = before.text[..old_gap.start]
     prove word == word_after(before, alignment.before, gap)
-    prove before.text[..covered(before, alignment.before, gap + 1)]
-      == before.text[..old_gap.start] + old_gap.text + word
+    prove before.text[..covered(before, alignment.before, gap + 1)] == first + old_gap.text + word
+
     if old_gap.text == new_gap.text and is_blank(new_gap.text) {
       proof spacing_has_no_words(new_gap.text)
       proof words_join_around(pending, new_gap.text, word)
-      proof still_reads_as(
-        first,
-        new_gap.text,
-        before.text[..old_gap.start],
-        old_gap.text,
-        word,
-        marking,
-      )
+      proof still_reads_as(read, new_gap.text, first, old_gap.text, word, marking)
       continue
     }
 
     exact = exact_edit(old_gap, new_gap)
     shown = if marking == :words_only { without_spacing_changes(exact, new_gap) } else { exact }
-    spec head = new_gap.text[..shown.head]
-    spec tail = new_gap.text[new_gap.text.size - shown.tail..]
-    proof only_spacing_is_left(new_gap.text, shown.head, shown.tail)
-    proof padding_adds_no_words([], pending, head)
-    proof padding_adds_no_words(head, shown.deleted, tail)
-    proof padding_adds_no_words(tail, word, [])
-    proof still_reads_as(
-      first,
-      shown.first_text(new_gap),
-      before.text[..old_gap.start],
-      old_gap.text,
-      word,
-      marking,
-    )
-    prove after.text[done..new_gap.start + shown.head] == pending + head
+    proof unmarked_ends_have_no_words(shown, new_gap, pending, word)
+    proof still_reads_as(read, shown.first_text(new_gap), first, old_gap.text, word, marking)
+    prove after.text[done..new_gap.start + shown.head] == pending + new_gap.text[..shown.head]
+
     add(edit pieces, :kept, after.text[done..new_gap.start + shown.head])
     add(edit pieces, :deleted, shown.deleted)
     add(edit pieces, :inserted, new_gap.text[shown.head..new_gap.text.size - shown.tail])
     done = new_gap.start + new_gap.text.size - shown.tail
-    prove after.text[done..covered(after, alignment.after, gap + 1)] == tail + word
-    prove text_without(pieces, :inserted)
-        + after.text[done..covered(after, alignment.after, gap + 1)]
-      == first + shown.first_text(new_gap) + word
+
+    spec left = after.text[done..covered(after, alignment.after, gap + 1)]
+    prove left == new_gap.text[new_gap.text.size - shown.tail..] + word
+    prove text_without(pieces, :inserted) + left == read + shown.first_text(new_gap) + word
   }
 
   add(edit pieces, :kept, after.text[done..])

@@ -98,3 +98,19 @@ proof fn only_spacing_is_left(text: [u8], head: Int, tail: Int) {
   require is_all_spacing(text[..head]), is_all_spacing(text[text.size - tail..])
   claim words_of(text[head..text.size - tail]) == words_of(text)
 }
+
+// The ends of a gap add no words to the kept text on either side, and take none from the marks.
+proof fn unmarked_ends_have_no_words(shown: GapEdit, new_gap: GapText, earlier: [u8], later: [u8]) {
+  require shown.leaves_only_spacing(new_gap)
+
+  spec end = new_gap.text.size - shown.tail
+  claim words_of(earlier + new_gap.text[..shown.head]) == words_of(earlier)
+  claim words_of(new_gap.text[end..] + later) == words_of(later)
+  claim words_of(new_gap.text[shown.head..end]) == words_of(new_gap.text)
+  claim words_of(shown.first_text(new_gap)) == words_of(shown.deleted)
+
+  only_spacing_is_left(new_gap.text, shown.head, shown.tail)
+  padding_adds_no_words([], earlier, new_gap.text[..shown.head])
+  padding_adds_no_words(new_gap.text[end..], later, [])
+  padding_adds_no_words(new_gap.text[..shown.head], shown.deleted, new_gap.text[end..])
+}

@@ -10,8 +10,8 @@
 
 ## Rules that must always hold
 1. Applying the edits to my first draft gives my second, byte for byte.
-2. I can't mistake my own text for a mark: both drafts can be read back from what's printed,
-   apart from the first one's spacing if I ask for `--words-only`.
+2. I can't mistake my own text for a mark: both drafts can be read back from what's printed. If I ask
+   for `--words-only`, I lose the first one's spacing, but none of its words.
 3. The new method deletes and inserts as many words as the old one, which is the fewest possible.
 4. Moving an edit to make it read better never adds a changed word.
 5. Long drafts don't run me out of memory: it grows with their lengths, not with their product.

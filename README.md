@@ -17,7 +17,8 @@ whole sentences or phrases.
 - The last line goes to standard error. The old comparer confirms the counts if its table fits in
   64 MiB, which is 4,095 words a side. Otherwise the line says "Not confirmed".
 - Changes of spacing are marked, but aren't counted as words. `--words-only` leaves them unmarked,
-  which helps if lines were rewrapped. The first draft's spacing then can't be read back.
+  which helps if lines were rewrapped. The first draft's words can still be read back, but not its
+  spacing.
 - Where a draft's own text would spell a mark, a backslash goes between the two characters, as in
   `[\-1, 1]`. A draft's own backslashes are doubled.
 - It exits with 0 whether or not the drafts differ, 1 if the two methods' counts do, 2 for a wrong
@@ -34,22 +35,33 @@ Memory grows with the drafts' length, and time mostly with the square of the cha
 | 10,000,000 | 25,000 | 6 s | 1.3 GB |
 
 ## What's proved
-These hold for every comparison that finishes.
-- The edits turn the first draft into the second, byte for byte.
-- The markup reads back as the same two texts as the edits that it was made from, whatever bytes
-  they hold. With `--words-only`, the second draft is still exact.
-- Moving edits for readability keeps the same words in the same order, so the counts stay as the
-  search found them.
-- The verdict is "agrees" only if the old comparer ran on these drafts and gave both counts. It's
-  "too long" exactly when the table would be over 64 MiB, and then the table is never built.
+These hold for drafts of any length and with any bytes, in every comparison that finishes.
+- The text that's printed reads back as the two files that were named, byte for byte. With
+  `--words-only`, the second is still exact, and the first has the same words in the same order.
+- The edits are the fewest possible: no other way to line up the words deletes or inserts fewer. So
+  they're the fewest even when the last line says "Not confirmed". The search for them always ends.
+- The printed marks hold exactly as many words as are counted, and no edit starts or ends inside a
+  word. Moving edits for readability keeps the same words in the same order, so it adds none.
+- The verdict is "agrees" only if the old comparer ran on the drafts that it was asked about, and gave
+  both counts. It's "too long" exactly when the table would be over 64 MiB, and then the table is
+  never built.
+
+The proofs stop at the bytes that are read from the files and those that are handed to standard
+output. They don't rule out a panic, or running out of memory.
 
 ## What's checked as it runs
 Nothing is proved about the C, which runs in a sandbox. Every run checks that the splitter's words
-are in order and inside the draft. On small drafts, the counts are checked against the old table.
+are exactly the runs of bytes between white space, and panics if they aren't. On small drafts, the
+counts are checked against the old table.
 
 ## What's only tested
-- That the edits are the fewest possible, and so as many as the old comparer's. That's tried on
-  every pair of short word lists, and on random ones.
-- That the counts equal the words inside the marks, and that edits land on sentence boundaries.
-- The C module, reading the files, printing, and the exit codes.
-- That it finishes without a panic, and its time and memory, on drafts of up to a million words.
+- That the old comparer finds the fewest edits too, and so agrees. That's tried on every pair of short
+  word lists, and on random ones. Longer drafts are counted again by a third method, in test/.
+- Where edits land. On drawn drafts, an edit that could slide to whole sentences is whole sentences,
+  and so is every mark if a draft only gains or only loses sentences. Replacements, weaker breaks and
+  finding where sentences end are tested by examples.
+- That `--words-only` leaves no mark that's only white space.
+- The C module, reading the files, printing, the wording and numbers of the last line, and the exit
+  codes.
+- That the whole run finishes without a panic, and its time and memory, on drafts of up to a million
+  words.

@@ -74,7 +74,6 @@ pub fn pieces(before: Draft, after: Draft, alignment: Alignment, marking: Markin
     spec read = text_without(pieces, :inserted) + pending
     spec first = before.text[..old_gap.start]
     prove word == word_after(before, alignment.before, gap)
-    prove before.text[..covered(before, alignment.before, gap + 1)] == first + old_gap.text + word
 
     if old_gap.text == new_gap.text and is_blank(new_gap.text) {
       proof spacing_has_no_words(new_gap.text)

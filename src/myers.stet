@@ -103,7 +103,6 @@ fn halfway_point(a: [WordId], b: [WordId]) -> Point {
   // be when the searches meet.
   is_odd = (a.size + b.size) % 2 == 1
   proof starts_right(a, b)
-  proof starts_right(reversed_a, reversed_b)
   loop {
     // Both searches are right so far, and too short to have met.
     invariant forward.is_right(a, b) and backward.is_right(reversed_a, reversed_b)

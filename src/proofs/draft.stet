@@ -12,7 +12,6 @@ pub proof fn has_its_words(draft: Draft, first: Size, next: Size) {
   spacing_has_no_words(draft.spacing(next))
   if first < next {
     has_its_words(draft, first, next - 1)
-    spacing_is_blank(draft, next - 1)
     word_is_whole(draft, next - 1)
     earlier = draft.text[draft.spacing_start(first)..draft.spacing_end(next - 1)]
     words_join(earlier + draft.word(next - 1), draft.spacing(next))

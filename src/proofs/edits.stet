@@ -110,7 +110,5 @@ proof fn unmarked_ends_have_no_words(shown: GapEdit, new_gap: GapText, earlier: 
   claim words_of(shown.first_text(new_gap)) == words_of(shown.deleted)
 
   only_spacing_is_left(new_gap.text, shown.head, shown.tail)
-  padding_adds_no_words([], earlier, new_gap.text[..shown.head])
-  padding_adds_no_words(new_gap.text[end..], later, [])
   padding_adds_no_words(new_gap.text[..shown.head], shown.deleted, new_gap.text[end..])
 }

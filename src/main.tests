@@ -66,6 +66,11 @@ test "output that's lost exits with 3" with scenarios {
   })
 }
 
+test "so does a last line that's lost" with scenarios {
+  Stderr.write.answer_next(:failed(:full))
+  with_drafts("a", "b", () => { expect run_command("first second").exit_code == 3 })
+}
+
 test "running out of memory isn't reported as agreement" {
   expect explain(:out_of_memory) == "Not confirmed: the old comparer ran out of memory."
 }

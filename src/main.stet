@@ -64,6 +64,15 @@ fn main() -> u8 {
     }
   }
 
+  // A comparison never looks finished if some of its output is missing.
+  claim if result <= 1 {
+    after cli.read<Options>(_, _, _, _, _) returned _ {
+      io.write_stdout returned _
+        and Stderr.write returned :done
+        and Stderr.write never returned :failed(_)
+    }
+  }
+
   options = cli.read<Options>("drafts") catch e { return cli.report(e) }
   (before_text, after_text) = (
     io.read(options.before.path()),

@@ -89,6 +89,9 @@ fn main() -> u8 {
   }
 
   verdict = confirm(before, after, found.counts)
-  io.print_error("{describe(found.counts)}. {explain(verdict)}")
+  if Stderr.write("{describe(found.counts)}. {explain(verdict)}\n") is :failed(_) {
+    return exit_output_lost  // There's nowhere left to say so.
+  }
+
   if verdict is :disagrees(_) { exit_counts_differ } else { 0 }
 }

@@ -64,6 +64,16 @@ test "an old sentence isn't picked out of new ones, if it's there itself" {
     == `{+A dog won. +}A won.{+ The cat ran.+}`
 }
 
+test "nor is a heading, which any sentence may start like" {
+  expect marked("Costs\n\nEnd.", "Costs rose.\n\nCosts\n\nCosts vary.\n\nEnd.")
+    == "\{+Costs rose.\n\n+}Costs\n\n\{+Costs vary.\n\n+}End."
+}
+
+test "nor is a sentence that's followed by an edited one" {
+  expect marked("We won. We left.", "We nearly won. We won. We then left.")
+    == `{+We nearly won. +}We won. We {+then +}left.`
+}
+
 test "that doesn't split an edit in two" {
   expect marked("A sat. A dog ran. The end.", "A sat. A sat. A dog ran. A dog ran. The end.")
     == `A sat. {+A sat. A dog ran. +}A dog ran. The end.`

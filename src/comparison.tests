@@ -1,4 +1,6 @@
 import random
+import ./alignment { Run }
+import ./edits { Change }
 import ./markup { marked_up }
 import ./old_comparer { OldComparer }
 import ./samples { Fragment, joined, reading, word_list }
@@ -108,6 +110,103 @@ test "if a draft only gains or only loses sentences, each mark holds whole ones"
       printed = try reading(markup)
       expect (printed.deleted + printed.inserted).all(text => is_whole_sentences(text))
     }
+  }
+}
+
+// A draft that's built from sentences, so that where they are doesn't depend on the code.
+data Report { text: Text = "", words: List<List<u8>> = [], sentences: List<Run> = [] }
+
+fn Report.add(edit self, sentence: Str) {
+  first = @words.size
+  @text.add(sentence)
+  @words.append(word_list(sentence))
+  @sentences.push(Run { first, next: @words.size })
+}
+
+// Adds the sentence as it is, or with a word more, or leaves it out.
+fn Report.add_revised(edit self, sentence: Str, edit rng: random.Rng) {
+  match rng.below(4) {
+    0 => {}
+    1 => @add(sentence.replace(" dog", " new dog"))
+    else => @add(sentence)
+  }
+}
+
+fn Report.words_at(self, run: Run) -> [List<u8>] { @words[run.first..run.next] }
+
+fn any_sentence_or_heading(edit rng: random.Rng) -> Text {
+  if rng.below(3) > 0 { return any_sentence(edit rng) }
+  ["The", "A", "The dog", "A dog"][rng.below(4)] + "\n\n"
+}
+
+// The positions of one draft's unmarked words. `own` is how its other words are marked.
+fn kept_positions(pieces: [Piece], own: Change) -> List<Size> {
+  var kept = List<Size>(), position: Size = 0
+  for piece in pieces.filter(piece => piece.change == :kept or piece.change == own) {
+    for _ in word_list(piece.text) {
+      if piece.change == :kept { kept.push(position) }
+      position += 1
+    }
+  }
+
+  kept
+}
+
+fn unmarked_words(before: Report, after: Report) -> Alignment {
+  found = compare(Draft.split(before.text), Draft.split(after.text), :all_changes)
+  Alignment {
+    before: kept_positions(found.pieces, :deleted),
+    after: kept_positions(found.pieces, :inserted),
+  }
+}
+
+fn kept_count(kept: [Size], sentence: Run) -> Int {
+  kept.count(position => sentence.first <= position < sentence.next)
+}
+
+test "with headings too, no sentence is partly marked" (seed: u64) {
+  var rng = random.new(seed)
+  for _ in 0..20 {
+    var short = Report {}, long = Report {}
+    for _ in 0..rng.below(12) {
+      sentence = any_sentence_or_heading(edit rng)
+      long.add(sentence)
+      if rng.below(2) == 0 { short.add(sentence) }
+    }
+
+    for kept in [unmarked_words(short, long).after, unmarked_words(long, short).before] {
+      expect long.sentences.all(sentence => [0, sentence.size()].has(kept_count(kept, sentence)))
+    }
+  }
+}
+
+// A sentence with no marked word has to be matched with a copy of itself, if the other draft has
+// one between the kept words on either side.
+fn check_unchanged(one: Report, kept: [Size], other: Report, other_kept: [Size]) {
+  for sentence in one.sentences.filter(sentence => kept_count(kept, sentence) == sentence.size()) {
+    at = kept.find(sentence.first) else panic("its words are kept")
+    copies = other.sentences.filter(
+      run => other.words_at(run) == one.words_at(sentence)
+        and other_kept[..at].all(position => position < run.first)
+        and other_kept[at + sentence.size()..].all(position => position >= run.next)
+    )
+    expect copies.is_empty() or copies.any(run => kept_count(other_kept, run) == run.size())
+  }
+}
+
+test "whatever else is edited, an unchanged sentence is matched with itself" (seed: u64) {
+  var rng = random.new(seed)
+  for _ in 0..20 {
+    var before = Report {}, after = Report {}
+    for _ in 0..rng.below(12) {
+      sentence = any_sentence_or_heading(edit rng)
+      before.add_revised(sentence, edit rng)
+      after.add_revised(sentence, edit rng)
+    }
+
+    kept = unmarked_words(before, after)
+    check_unchanged(before, kept.before, after, kept.after)
+    check_unchanged(after, kept.after, before, kept.before)
   }
 }
 

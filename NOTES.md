@@ -27,8 +27,11 @@
   the next word starts with a to z, or the word is an initial or a common English abbreviation.
 - Edits that can slide into each other are joined, but a whole sentence is split off from an edit to
   the sentence beside it. What's left then goes to the nearest place where it's whole sentences, if any.
-- An unchanged sentence is kept in one piece if the other draft has it whole, and no other kept word is
-  in the way. So if a draft only gains or only loses sentences, every mark holds whole ones.
+- An unchanged sentence or heading is kept in one piece if the other draft has it whole, and no other
+  kept word is in the way. That comes before the rules above. So if a draft only gains or only loses
+  sentences, every mark that has words holds whole ones.
+- Spacing plays no part in choosing between two copies of a sentence, so a change of spacing may be
+  marked that the other copy wouldn't need.
 - With `--words-only`, an insertion's leading white space is left outside its mark where the first
   draft's words would otherwise run together.
 - In a replacement, the deletion is printed first. No newline is added after the marked-up text.

@@ -4,7 +4,7 @@ import ./boundaries { boundaries }
 import ./draft { Draft, word_ids }
 import ./edits { Marking, Piece, lines_up, text_without, words_in }
 import ./myers
-import ./slide { Prose, keeps_same_words, reunite, slide, unchanged_sentences }
+import ./slide { Prose, keeps_same_words, reunite, reunite_torn, slide, unchanged_sentences }
 import ./words { words_of }
 
 // How many words a method deletes and inserts.
@@ -48,6 +48,10 @@ pub fn compare(before: Draft, after: Draft, marking: Marking) -> Comparison {
   second = Prose { words: after_ids, boundaries: after_boundaries }
   place_edits(first, edit alignment.before, second, alignment.after)
   place_edits(second, edit alignment.after, first, alignment.before)
+
+  // Placing either draft's edits can tear a sentence, or make room for one that was torn.
+  reunite_torn(first, edit alignment.before, unchanged_sentences(second, alignment.after))
+  reunite_torn(second, edit alignment.after, unchanged_sentences(first, alignment.before))
 
   kept = alignment.before.size
   Comparison {

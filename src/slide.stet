@@ -61,6 +61,19 @@ pub fn reunite(prose: Prose, edit kept: [Size], sentences: [Run]) {
   }
 }
 
+// The same, but it leaves alone each sentence that's whole already, and so the edits beside it.
+pub fn reunite_torn(prose: Prose, edit kept: [Size], sentences: [Run]) {
+  proved require is_selection(kept, prose.words.size)
+  claim keeps_same_words(prose.words, old kept, kept)
+
+  torn = sentences.filter(sentence => {
+    place = Run { first: kept[sentence.first], next: kept[sentence.next - 1] + 1 }
+    place.size() > sentence.size() or not prose.is_whole_sentences(place)
+  })
+
+  reunite(prose, edit kept, torn)
+}
+
 // The positions that some kept words can take, without passing any others.
 fn Prose.room(self, kept: [Size], indexes: Run) -> Run {
   Run { first: @run(kept, indexes.first).first, next: @run(kept, indexes.next).next }

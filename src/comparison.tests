@@ -23,6 +23,20 @@ test "so does a deleted one" {
   expect marked("The bird flew. The dog ran.", "The dog ran.") == `[-The bird flew. -]The dog ran.`
 }
 
+// The new sentence starts like the last one, so its mark could also start after that much.
+test "and one with abbreviations, footnotes, list numbers or carriage returns" {
+  (start, new, last) = each(
+    ("Hi. ", `"Dr. Smith came." `, `"Dr. Jones left."`),
+    ("Hi. ", "The U.S. Navy came. ", "The U.S. Army left."),
+    ("Hi. ", "Gen. Smith came. ", "Gen. Jones left."),
+    ("Hi. ", "On Jan. 4 we came. ", "On Jan. 5 we left."),
+    ("Hi.[1] ", "The cat sat.[2] ", "The end."),
+    ("1. Figs\n", "1. Plums\n", "1. Pears"),
+    ("Title\r\r", "The cat\r\r", "The end"),
+  )
+  expect marked(start + last, start + new + last) == "{start}\{+{new}+}{last}"
+}
+
 test "a clause, a list's item or a paragraph is marked whole" {
   expect marked("Yes, we saw, we won.", "Yes, we came, we saw, we won.")
     == `Yes, {+we came, +}we saw, we won.`

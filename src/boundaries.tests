@@ -1,3 +1,6 @@
+import random
+import ./samples { word_list }
+
 fn first_boundary(text: Str) -> Boundary { boundaries(Draft.split(text))[1] }
 
 test first_boundary {
@@ -21,4 +24,63 @@ test first_boundary {
 test "a draft starts and ends with a paragraph's boundary" {
   expect boundaries(Draft.split("a b")) == [:paragraph, :word, :paragraph]
   expect boundaries(Draft.split("")) == [:paragraph]
+}
+
+const phrases: List<Text> = [
+  "the dog", "so, we", "etc. and", "1.5 times", "Dr. Jones", "Gen. Smith", "Sen. Lee", "J. Smith",
+  "J.R.R. Tolkien", "U.S. Army", "e.g. Paris", "Fig. A", "No. 5", "vol. 2", "Sept. 11", "a[1] B",
+]
+
+const brackets: List<(Text, Text)> = [
+  ("", ""),
+  (`"`, `"`),
+  ("'", "'"),
+  ("“", "”"),
+  ("‘", "’"),
+  ("«", "»"),
+  ("(", ")"),
+  ("[", "]"),
+  ("**", "**"),
+  ("_", "_"),
+  (`("`, `")`),
+]
+
+const last_words: List<Text> = ["ran.", "No.", "2020.", "12.", "example.org.", "why?", "go!", "so…"]
+const footnotes: List<Text> = ["", "", "[1]", "[^12]", "[1][2]", "[3,4]", "[5-7]", "²", "¹⁰"]
+
+fn one_of(choices: [Text], edit rng: random.Rng) -> Text { choices[rng.below(choices.size)] }
+
+fn in_any_brackets(text: Str, edit rng: random.Rng) -> Text {
+  (open, close) = brackets[rng.below(brackets.size)]
+  "{open}{text}{close}"
+}
+
+// Returns a sentence, a list's item or a heading, and the white space after it.
+fn any_sentence(starts_line: Bool, newline: Str, edit rng: random.Rng) -> Text {
+  var text: Text = if starts_line { one_of(["", "1. ", "  12. "], edit rng) } else { "" }
+  text.add("The")
+  for _ in 0..rng.below(4) {
+    text.add(
+      one_of([" ", newline], edit rng) + in_any_brackets(one_of(phrases, edit rng), edit rng)
+    )
+  }
+
+  if rng.below(4) == 0 { return text + newline + newline }
+  end = in_any_brackets(one_of(last_words, edit rng), edit rng) + one_of(footnotes, edit rng)
+  "{text} {end}{one_of([" ", newline], edit rng)}"
+}
+
+test "the sentences that are found are those that a text was built from" (seed: u64) {
+  var rng = random.new(seed)
+  newline = one_of(["\n", "\r\n", "\r"], edit rng)
+  var text = "", starts: List<Int> = [0]
+  for _ in 0..10 {
+    starts_line = text.is_empty() or text.ends_with(newline)
+    text.add(any_sentence(starts_line, newline, edit rng))
+    starts.push(word_list(text).size)
+  }
+
+  for position, boundary in boundaries(Draft.split(text)) {
+    expect (boundary is :sentence | :paragraph) == starts.has(position)
+  }
 }

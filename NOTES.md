@@ -23,8 +23,10 @@
 - An ambiguous edit goes where it's whole sentences. Failing that, it goes beside a change in the other
   draft, as a replacement, and failing that, to the strongest breaks: paragraph, sentence, clause, line.
   Of equally good places it takes the last.
-- A sentence ends at a blank line, or at `.`, `!`, `?` or `…` and any closing quotes or brackets, unless
-  the next word starts with a to z, or the word is an initial or a common English abbreviation.
+- A sentence ends at a blank line, or at `.`, `!`, `?` or `…` and any closing quotes, brackets or
+  footnote numbers. Lines may end in LF, CR LF or CR. It doesn't end before a word that starts with a to
+  z, nor at initials (`J.`, `U.S.`), a list's number (one or two digits that start a line) or an English
+  abbreviation that's listed in src/boundaries.stet. Some, such as `No.`, only count before a number.
 - Edits that can slide into each other are joined, but a whole sentence is split off from an edit to
   the sentence beside it. What's left then goes to the nearest place where it's whole sentences, if any.
 - An unchanged sentence or heading is kept in one piece if the other draft has it whole, and no other

@@ -14,20 +14,30 @@ pub table Boundary | strength: u8 {
 pub fn boundaries(draft: Draft) -> List<Boundary> {
   List.filled_by(draft.words.size + 1, position => {
     if position == 0 or position == draft.words.size { return :paragraph }
-    between(draft.word(position - 1), draft.spacing(position), draft.word(position))
+    boundary_before(draft, position)
   })
 }
 
-fn between(previous: [u8], spacing: [u8], next: [u8]) -> Boundary {
-  line_breaks = spacing.count(byte => byte == '\n')
-  if line_breaks >= 2 { return :paragraph }
+fn boundary_before(draft: Draft, position: Size) -> Boundary {
+  breaks = line_breaks(draft.spacing(position))
+  if breaks >= 2 { return :paragraph }
 
-  bare = without_closers(previous)
-  if ends_with_any(bare, sentence_ends) and not is_abbreviation(bare) {
-    return if next.first() is some('a'..='z') { :clause } else { :sentence }
+  bare = without_closers(draft.word(position - 1))
+  next = draft.word(position)
+  if ends_with_any(bare, sentence_ends) and not is_list_number(draft, position - 1) {
+    precedes_number = next[0].is_digit() and not is_list_number(draft, position)
+    if not is_abbreviation(without_openers(bare), precedes_number) {
+      return if next[0] is 'a'..='z' { :clause } else { :sentence }
+    }
   }
 
-  if ends_with_any(bare, clause_ends) { :clause } else if line_breaks == 1 { :line } else { :word }
+  if ends_with_any(bare, clause_ends) { :clause } else if breaks == 1 { :line } else { :word }
+}
+
+// A line ends in LF, CR LF or CR. A doubled CR before an LF is still one ending.
+fn line_breaks(spacing: [u8]) -> Size {
+  ending: u8 = if spacing.has('\n') { '\n' } else { '\r' }
+  spacing.count(byte => byte == ending)
 }
 
 const sentence_ends: List<Text> = [".", "!", "?", "…"]
@@ -37,25 +47,88 @@ fn ends_with_any(word: [u8], endings: [Text]) -> Bool {
   endings.any(ending => word.ends_with(ending))
 }
 
-// These may follow the punctuation, as in `(He said "no.")` or Markdown's `*Stop.*`.
-const closers: List<Text> = [`"`, "'", ")", "]", "*", "_", "”", "’", "»"]
+// A longer number is more likely a year that ends a sentence, on a line that was wrapped.
+fn is_list_number(draft: Draft, position: Size) -> Bool {
+  draft.word(position) is ['0'..='9', '.'] | ['0'..='9', '0'..='9', '.']
+    and (position == 0 or line_breaks(draft.spacing(position)) > 0)
+}
 
-fn without_closers(word: [u8]) -> [u8] {
+const openers: List<Text> = [`"`, "'", "(", "[", "*", "_", "“", "‘", "«"]
+
+fn without_openers(word: [u8]) -> [u8] {
   var bare = word
-  while closers.first_where(closer => bare.ends_with(closer)) is some(closer) {
-    bare = bare[..bare.size - closer.size]
+  while openers.first_where(opener => bare.starts_with(opener)) is some(opener) {
+    bare = bare[opener.size..]
   }
 
   bare
 }
 
-// The ones that a name or a number often follows, which would look like a new sentence.
-const abbreviations: List<Text> = [
-  "Mr.", "Mrs.", "Ms.", "Dr.", "Prof.", "St.", "Fig.", "p.", "pp.", "vs.", "cf.", "e.g.", "i.e.",
+// These may follow the punctuation, as in `(He said "no.")`, Markdown's `*Stop.*` or `It rose.²`
+const closers: List<Text> = [
+  `"`,
+  "'",
+  ")",
+  "]",
+  "*",
+  "_",
+  "”",
+  "’",
+  "»",
+  "⁰",
+  "¹",
+  "²",
+  "³",
+  "⁴",
+  "⁵",
+  "⁶",
+  "⁷",
+  "⁸",
+  "⁹",
 ]
 
-fn is_abbreviation(word: [u8]) -> Bool {
-  bare = word.strip_prefix("(") else word
-  is_initial = bare is ['A'..='Z', '.']
-  is_initial or abbreviations.any(known => bare.equals_no_case_ascii(known))
+fn without_closers(word: [u8]) -> [u8] {
+  var bare = word
+  while (without_footnote(bare) else without_closer(bare)) is some(shorter) { bare = shorter }
+  bare
+}
+
+fn without_closer(word: [u8]) -> [u8]? {
+  closer = try closers.first_where(closer => word.ends_with(closer))
+  word[..word.size - closer.size]
+}
+
+// A footnote is written like `[1]`, `[3,4]`, `[5-7]` or `[^12]`.
+fn without_footnote(word: [u8]) -> [u8]? {
+  rest = try word.strip_suffix("]")
+  open = try rest.find_last_where(byte => byte is not '0'..='9' | ',' | '-' | '^')
+  if rest[open] == '[' { rest[..open] } else { none }
+}
+
+// The ones that a name or a number often follows, which would look like a new sentence.
+const abbreviations: List<Text> = [
+  "Mr.", "Mrs.", "Ms.", "Dr.", "Prof.", "St.", "Mt.", "Gen.", "Col.", "Capt.", "Lt.", "Sgt.",
+  "Gov.", "Sen.", "Rep.", "Rev.", "Hon.", "Fig.", "p.", "pp.", "vs.", "cf.",
+]
+
+// These only count before a number, since some are words too.
+const abbreviations_before_numbers: List<Text> = [
+  "No.", "Nos.", "Vol.", "Ch.", "Sec.", "Art.", "Para.", "Eq.", "Figs.", "approx.",
+  "Jan.", "Feb.", "Mar.", "Apr.", "Jun.", "Jul.", "Aug.", "Sep.", "Sept.", "Oct.", "Nov.", "Dec.",
+]
+
+fn is_abbreviation(word: [u8], precedes_number: Bool) -> Bool {
+  is_initials(word)
+    or is_among(word, abbreviations)
+    or (precedes_number and is_among(word, abbreviations_before_numbers))
+}
+
+// One capital, as in `J.`, or several letters of either case, as in `U.S.` and `e.g.`
+fn is_initials(word: [u8]) -> Bool {
+  if word.size <= 2 { return word is ['A'..='Z', '.'] }
+  word.chunks(2).all(pair => pair is [letter, '.'] and letter.is_letter())
+}
+
+fn is_among(word: [u8], known: [Text]) -> Bool {
+  known.any(each => word.equals_no_case_ascii(each))
 }

@@ -1,11 +1,9 @@
-import ./draft { WordId }
-
 // Which words a comparison keeps. The word at `before[k]` in the first draft is kept as the one at
 // `after[k]` in the second. The first draft's other words are deleted, and the second's inserted.
 pub data Alignment { before: List<Size> = [], after: List<Size> = [] }
 
 // The kept words are the same in both drafts, and in the same order.
-pub spec fn Alignment.is_valid(self, before: [WordId], after: [WordId]) -> Bool {
+pub spec fn Alignment.is_valid<T: Equal>(self, before: [T], after: [T]) -> Bool {
   @before.size == @after.size
     and is_selection(@before, before.size)
     and is_selection(@after, after.size)

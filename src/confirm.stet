@@ -18,6 +18,18 @@ pub fn confirm(before: Draft, after: Draft, counts: Counts) -> Verdict {
     }
   }
 
+  // Drafts that fit are always checked, and a mismatch is never passed off as something else.
+  claim (result is :out_of_memory) == (OldComparer.compare failed _)
+  claim if result is :disagrees(old_counts) {
+    old_counts != counts
+      and any OldComparer.compare(first, second) returned changed {
+        first == before.text
+          and second == after.text
+          and changed.deleted.size == old_counts.deleted
+          and changed.inserted.size == old_counts.inserted
+      }
+  }
+
   claim (result is :too_long)
     == (4 * (before.words.size + 1) * (after.words.size + 1) > 64 * 1024 * 1024)
   claim if result is :too_long { OldComparer.compare never called }

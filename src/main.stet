@@ -3,6 +3,7 @@
 // Prints the marked-up text on standard output, and the counts on standard error.
 import cli
 import io
+import ./alignment { Alignment }
 import ./comparison { Counts, compare }
 import ./confirm { Verdict, confirm }
 import ./draft { Draft }
@@ -42,8 +43,18 @@ spec fn shows(markup: [u8], before: [u8], after: [u8], words_only: Bool) -> Bool
     and if words_only { words_of(first) == words_of(before) } else { first == before }
 }
 
+// No way to line up the drafts' words would leave fewer in the marks.
+spec fn marks_fewest(markup: [u8], before: [u8], after: [u8]) -> Bool {
+  every other: Alignment {
+    if other.is_valid(words_of(before), words_of(after)) {
+      marked_words(markup, :deleted) <= words_of(before).size - other.before.size
+        and marked_words(markup, :inserted) <= words_of(after).size - other.after.size
+    }
+  }
+}
+
 fn main() -> u8 {
-  // What's printed shows the two files that were named, in that order.
+  // What's printed shows the two files that were named, in that order, with the fewest edits.
   claim before io.write_stdout(markup) {
     any cli.read<Options>(_, _, _, _, _) returned options {
       any io.read(first_path, _) returned first {
@@ -51,15 +62,21 @@ fn main() -> u8 {
           first_path == options.before.path()
             and second_path == options.after.path()
             and shows(markup, first, second, options.words_only)
+            and marks_fewest(markup, first, second)
         }
       }
     }
   }
 
-  // The counts that go to the old comparer's check are those of the words in the printed marks.
-  claim before confirm(_, _, counts) {
+  // Nothing else goes to standard output, apart from what std/cli prints for --help.
+  claim io.write_stdout.calls.size <= 1
+  claim never uses Stdout except [io.write_stdout, cli.read, cli.report]
+
+  // The old comparer is asked about the drafts that were printed, and the words in their marks.
+  claim before confirm(first, second, counts) {
     any io.write_stdout(markup) returned _ {
-      marked_words(markup, :deleted) == counts.deleted
+      shows(markup, first.text, second.text, words_only: true)
+        and marked_words(markup, :deleted) == counts.deleted
         and marked_words(markup, :inserted) == counts.inserted
     }
   }
@@ -71,6 +88,11 @@ fn main() -> u8 {
         and Stderr.write returned :done
         and Stderr.write never returned :failed(_)
     }
+  }
+
+  // It only succeeds after the check, and never if the counts differ.
+  claim if result == 0 {
+    after io.write_stdout(_) returned _ { confirm called and confirm never returned :disagrees(_) }
   }
 
   options = cli.read<Options>("drafts") catch e { return cli.report(e) }

@@ -7,6 +7,14 @@
 - **How small is "small enough for both"?** Taken as an old table of at most 64 MiB, which is two
   drafts of 4,095 words each.
 - **Do ambiguous deletions move too?** The spec names insertions. Deletions are treated alike.
+- **May the edits be more than the fewest, if that's much quicker?** Taken as no, so a heavy rewrite is
+  slow (README.md has times), and so is a long new chapter with edits on both sides of it. The
+  alternative is to stop searching at some limit, and say that the counts may be too high.
+- **Should a byte-order mark be skipped, and UTF-16 be refused or decoded?** Taken as no, since the old
+  splitter is kept. So a mark in just one draft shows as a changed first word that looks the same, a
+  new first sentence can't slide in front of one, and UTF-16 gives unreadable output with no warning.
+- **Should the last line start on a line of its own?** No newline is added to the text, so that it reads
+  back exactly. On a terminal, the counts then follow straight on if the text doesn't end in one.
 
 ## Rules that must always hold
 1. Applying the edits to my first draft gives my second, byte for byte.
@@ -36,7 +44,7 @@
   marked that the other copy wouldn't need.
 - With `--words-only`, an insertion's leading white space is left outside its mark where the first
   draft's words would otherwise run together.
-- In a replacement, the deletion is printed first. No newline is added after the marked-up text.
+- In a replacement, the deletion is printed first.
 - If the counts differ, the marked-up text is still printed. If the old table can't be allocated, the
   counts are "Not confirmed", and the exit code is 0.
 - The search counts in 32 bits, so a draft of over four billion words ends in a panic.

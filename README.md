@@ -20,9 +20,11 @@ whole sentences or phrases.
   which helps if lines were rewrapped. The first draft's words can still be read back, but not its
   spacing.
 - Where a draft's own text would spell a mark, a backslash goes between the two characters, as in
-  `[\-1, 1]`. A draft's own backslashes are doubled.
+  `[\-1, 1]`. A draft's own backslashes are doubled. Marks don't nest, so read them from left to right:
+  `[-x[-]` deletes `x[`.
 - It exits with 0 whether or not the drafts differ, 1 if the two methods' counts do, 2 for a wrong
-  command line or a draft that can't be read, and 3 if output was lost.
+  command line or a draft that can't be read, and 3 if any of the marked-up text or the last line was
+  lost. A panic or a lack of memory ends it with 101 or 102.
 
 Memory grows with the drafts' length, and time mostly with the square of the changed words.
 
@@ -38,13 +40,16 @@ Memory grows with the drafts' length, and time mostly with the square of the cha
 These hold for drafts of any length and with any bytes, in every comparison that finishes.
 - The text that's printed reads back as the two files that were named, byte for byte. With
   `--words-only`, the second is still exact, and the first has the same words in the same order.
-- The edits are the fewest possible: no other way to line up the words deletes or inserts fewer. So
-  they're the fewest even when the last line says "Not confirmed". The search for them always ends.
+  Nothing else goes to standard output.
+- The printed edits are the fewest possible: no other way to line up the words deletes or inserts
+  fewer, even when the last line says "Not confirmed". The search for them always ends.
 - The printed marks hold exactly as many words as are counted, and no edit starts or ends inside a
   word. Moving edits for readability keeps the same words in the same order, so it adds none.
-- The verdict is "agrees" only if the old comparer ran on the drafts that it was asked about, and gave
-  both counts. It's "too long" exactly when the table would be over 64 MiB, and then the table is
-  never built.
+- The verdict is "agrees" exactly when the old comparer ran on these drafts' words and gave both
+  counts. It's "too long" exactly when the table would be over 64 MiB, and then the table is never
+  built.
+- A comparison only exits with 0 if the text and a last line were written, and the verdict isn't that
+  the counts differ.
 
 The proofs stop at the bytes that are read from the files and those that are handed to standard
 output. They don't rule out a panic, or running out of memory.
@@ -57,11 +62,12 @@ counts are checked against the old table.
 ## What's only tested
 - That the old comparer finds the fewest edits too, and so agrees. That's tried on every pair of short
   word lists, and on random ones. Longer drafts are counted again by a third method, in test/.
-- Where edits land. On drawn drafts, an edit that could slide to whole sentences is whole sentences,
-  and so is every mark if a draft only gains or only loses sentences. Replacements, weaker breaks and
-  finding where sentences end are tested by examples.
+- Where edits land. On drawn drafts, an unchanged sentence or heading is matched with its copy, and no
+  sentence is partly marked if a draft only gains or only loses sentences. On drawn runs, sliding makes
+  an edit whole sentences if it can. Replacements and weaker breaks are tested by examples.
+- Finding where sentences end, on drawn English text with quotes, abbreviations, footnotes and lists.
 - That `--words-only` leaves no mark that's only white space.
-- The C module, reading the files, printing, the wording and numbers of the last line, and the exit
-  codes.
-- That the whole run finishes without a panic, and its time and memory, on drafts of up to a million
-  words.
+- The C module, reading the files, printing, the wording and numbers of the last line, and the other
+  exit codes.
+- That moving the edits ends, and that the whole run finishes without a panic, and its time and memory,
+  on drafts of up to a million words.

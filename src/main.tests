@@ -74,3 +74,21 @@ test "so does a last line that's lost" with scenarios {
 test "running out of memory isn't reported as agreement" {
   expect explain(:out_of_memory) == "Not confirmed: the old comparer ran out of memory."
 }
+
+fn refusal(name: Str) -> CommandResult {
+  CommandResult {
+    exit_code: 2,
+    stderr: "drafts: \"{name}\": it has a NUL byte, so save it as UTF-8 plain text\n",
+  }
+}
+
+test "a draft with a NUL byte is refused by name, and the first if both have one" with scenarios {
+  flag = each("", "--words-only")
+  utf_16 = "The dog sat.\n".bytes.flat_map(byte => [byte, 0])
+  with_drafts("The dog ran.\n", utf_16, () => {
+    write_file("third", "The dog ran. It was late.\n\x00")
+    expect run_command("{flag} first second") == refusal("second")
+    expect run_command("{flag} third first") == refusal("third")
+    expect run_command("{flag} third second") == refusal("third")
+  })
+}

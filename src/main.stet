@@ -68,6 +68,20 @@ fn main() -> u8 {
     }
   }
 
+  // A draft with a NUL byte isn't plain text. It gets a refusal, and no marked-up text or counts.
+  claim every io.read(_, _) returned text {
+    if text.has(0) {
+      result == 2 and io.write_stdout never called and Stderr.write never called
+    }
+  }
+
+  // Drafts that can be read are refused for nothing else.
+  claim if result == 2 {
+    cli.read<Options> failed _
+      or io.read failed _
+      or any io.read(_, _) returned text { text.has(0) }
+  }
+
   // Nothing else goes to standard output, apart from what std/cli prints for --help.
   claim io.write_stdout.calls.size <= 1
   claim never uses Stdout except [io.write_stdout, cli.read, cli.report]

@@ -24,10 +24,12 @@
 4. Moving an edit to make it read better never adds a changed word.
 5. Long drafts don't run me out of memory: it grows with their lengths, not with their product.
 6. I'm told that the counts match only if the old comparer really ran and agreed.
+7. If a draft has a NUL byte, I get a refusal, and no marked-up text.
 
 ## Other rules
 - A word is a run of bytes between ASCII white space. Case, punctuation and a byte-order mark are part
-  of it. Nothing is decoded, so UTF-8 and Latin-1 work, and UTF-16 has to be converted first.
+  of it. Nothing is decoded.
+- Only the first draft that can't be read or has a NUL byte is reported.
 - An ambiguous edit goes where it's whole sentences. Failing that, it goes beside a change in the other
   draft, as a replacement, and failing that, to the strongest breaks: paragraph, sentence, clause, line.
   Of equally good places it takes the last.

@@ -22,9 +22,12 @@ whole sentences or phrases.
 - Where a draft's own text would spell a mark, a backslash goes between the two characters, as in
   `[\-1, 1]`. A draft's own backslashes are doubled. Marks don't nest, so read them from left to right:
   `[-x[-]` deletes `x[`.
+- Drafts have to be plain text, such as UTF-8 or Latin-1. One that has a NUL byte anywhere is refused,
+  as UTF-16 and .docx files usually are. Such a file isn't noticed if it has no NUL, and no other byte
+  is refused.
 - It exits with 0 whether or not the drafts differ, 1 if the two methods' counts do, 2 for a wrong
-  command line or a draft that can't be read, and 3 if any of the marked-up text or the last line was
-  lost. A panic or a lack of memory ends it with 101 or 102.
+  command line or a draft that can't be read or is refused, and 3 if any of the marked-up text or the
+  last line was lost. A panic or a lack of memory ends it with 101 or 102.
 
 Memory grows with the drafts' length, and time mostly with the square of the changed words.
 
@@ -37,7 +40,10 @@ Memory grows with the drafts' length, and time mostly with the square of the cha
 | 10,000,000 | 25,000 | 6 s | 1.3 GB |
 
 ## What's proved
-These hold for drafts of any length and with any bytes, in every comparison that finishes.
+If a draft that's read has a NUL byte, the exit code is 2, with no marked-up text and no counts. Drafts
+that can be read are refused for nothing else.
+
+The rest hold for drafts of any length and with any other bytes, in every comparison that finishes.
 - The text that's printed reads back as the two files that were named, byte for byte. With
   `--words-only`, the second is still exact, and the first has the same words in the same order.
   Nothing else goes to standard output.

@@ -23,6 +23,21 @@ const exit_counts_differ = 1
 const exit_unreadable = 2
 const exit_output_lost = 3
 
+data NotPlainText { file: cli.File }
+
+NotPlainText is Shown {
+  fn text(self) -> LogLine {
+    "{@file.text()}: it has a NUL byte, so save it as UTF-8 plain text"
+  }
+}
+
+// UTF-16 and a word processor's own formats nearly always have a NUL byte, and plain text has none.
+fn read_draft(file: cli.File) -> List<u8> {
+  text = io.read(file.path())
+  if text.has(0) { fail NotPlainText { file } }
+  text
+}
+
 fn describe(counts: Counts) -> Text {
   "{counts.deleted.with_noun("word", "words")} deleted, {counts.inserted.with_commas()} inserted"
 }
@@ -110,10 +125,7 @@ fn main() -> u8 {
   }
 
   options = cli.read<Options>("drafts") catch e { return cli.report(e) }
-  (before_text, after_text) = (
-    io.read(options.before.path()),
-    io.read(options.after.path()),
-  ) catch e {
+  (before_text, after_text) = (read_draft(options.before), read_draft(options.after)) catch e {
     return io.report(exit_unreadable, "drafts: {e}")
   }
 

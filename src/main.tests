@@ -92,3 +92,12 @@ test "a draft with a NUL byte is refused by name, and the first if both have one
     expect run_command("{flag} third second") == refusal("third")
   })
 }
+
+test "every other byte is compared" with scenarios {
+  text = List.filled_by(255, at => u8(at + 1))
+  with_drafts(text, text, () => {
+    result = run_command("first second")
+    expect result.exit_code == 0
+    expect result.stderr == "0 words deleted, 0 inserted. The old comparer agrees.\n"
+  })
+}

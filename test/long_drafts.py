@@ -49,14 +49,19 @@ def fewest_edits(before, after):
     return len(before.split()) - kept, len(after.split()) - kept
 
 
-def check(name, before, after, verdict, expected_counts=None, words_only=False):
-    expected_counts = expected_counts or fewest_edits(before, after)
+def run_on(before, after, words_only=False):
     for path, text in ("first", before), ("second", after):
         with open(path, "wb") as file:
             file.write(text)
 
     command = [os.environ["PROGRAM"], "first", "second"] + ["--words-only"] * words_only
-    run = subprocess.run(command, capture_output=True, check=True, timeout=MAX_SECONDS)
+    return subprocess.run(command, capture_output=True, timeout=MAX_SECONDS)
+
+
+def check(name, before, after, verdict, expected_counts=None, words_only=False):
+    expected_counts = expected_counts or fewest_edits(before, after)
+    run = run_on(before, after, words_only)
+    assert run.returncode == 0, (name, run.returncode, run.stderr)
     first = read_back(run.stdout, 1)
     assert first.split() == before.split() if words_only else first == before, name
     assert read_back(run.stdout, 2) == after, name
@@ -117,10 +122,17 @@ def irregular_revision(name, vocabulary):
 
 
 def awkward_bytes(size):
-    return bytes(rng.choices(b"[]{}-+\\ \r\n\0\xa3.a", k=size))
+    return bytes(rng.choices(b"[]{}-+\\ \r\n\x01\xa3.a", k=size))
+
+
+def nul_at_the_very_end():
+    run = run_on(b"a " * 1_000_000, b"a " * 1_000_000 + b"\0")
+    assert (run.returncode, run.stdout) == (2, b""), run.stderr
+    assert b"second" in run.stderr and b"UTF-8 plain text" in run.stderr, run.stderr
 
 
 long_report()
+nul_at_the_very_end()
 irregular_revision("an irregular revision", VOCABULARY + [b"The", b"end."] * 200)
 irregular_revision("one with few different words", [b"No", b"No.", b"Yes."])
 check("the largest table", sentence(4095), sentence(4095), AGREES)

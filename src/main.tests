@@ -101,3 +101,46 @@ test "every other byte is compared" with scenarios {
     expect result.stderr == "0 words deleted, 0 inserted. The old comparer agrees.\n"
   })
 }
+
+const bom = "\u{feff}"
+
+// Writes a byte-order mark as "BOM", in the drafts and in the answer.
+fn check_spelled(flag: Str, before: Str, after: Str, markup: Str, counts: Str) {
+  with_drafts(before.replace("BOM", bom), after.replace("BOM", bom), () => {
+    expect run_command("{flag} first second") == CommandResult {
+      stdout: markup.replace("BOM", bom),
+      stderr: "{counts} inserted. The old comparer agrees.\n",
+    }
+  })
+}
+
+test "a leading byte-order mark is no part of the first word" with scenarios {
+  (before, after, markup, counts) = each(
+    ("BOMThe dog ran.\n", "The dog ran.\n", "[-BOM-]The dog ran.\n", "0 words deleted, 0"),
+    (
+      "BOMThe dog ran.\n",
+      "BOMThe bird flew. The dog ran.\n",
+      "BOM\{+The bird flew. +}The dog ran.\n",
+      "0 words deleted, 3",
+    ),
+    ("The dog ran.\n", "BOMA dog ran.\n", "\{+BOM+}[-The-]\{+A+} dog ran.\n", "1 word deleted, 1"),
+    ("BOM", "", "[-BOM-]", "0 words deleted, 0"),
+    ("BOMBOMa", "a", `[-BOM-][-BOMa-]{+a+}`, "1 word deleted, 1"),
+  )
+  check_spelled("", before, after, markup, counts)
+}
+
+test "and if only words are wanted, it's shown as the second draft has it" with scenarios {
+  (before, after, markup, counts) = each(
+    ("BOMThe dog ran.\n", "The\ndog sat.\n", "The\ndog [-ran.-]\{+sat.+}\n", "1 word deleted, 1"),
+    (
+      "The dog ran.\n",
+      "BOMThe BOMdog ran.\n",
+      "BOMThe [-dog-]\{+BOMdog+} ran.\n",
+      "1 word deleted, 1",
+    ),
+    ("BOMa", "BOMa", "BOMa", "0 words deleted, 0"),
+    ("BOMBOM", "", "[-BOM-]", "1 word deleted, 0"),
+  )
+  check_spelled("--words-only", before, after, markup, counts)
+}

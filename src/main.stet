@@ -4,6 +4,7 @@
 import cli
 import io
 import ./alignment { Alignment }
+import ./bom { file_body, markup_body }
 import ./comparison { Counts, compare }
 import ./confirm { Verdict, confirm }
 import ./draft { Draft }
@@ -51,11 +52,16 @@ fn explain(verdict: Verdict) -> Text {
   }
 }
 
-// The second draft reads back exactly. So does the first, or with --words-only, its words.
-spec fn shows(markup: [u8], before: [u8], after: [u8], words_only: Bool) -> Bool {
-  first = read_back(markup, :inserted, :kept)
+// The second draft reads back exactly. So does the first, unless only words are wanted.
+spec fn reads_back(markup: [u8], before: [u8], after: [u8], words_only: Bool) -> Bool {
   read_back(markup, :deleted, :kept) == after
-    and if words_only { words_of(first) == words_of(before) } else { first == before }
+    and (words_only or read_back(markup, :inserted, :kept) == before)
+}
+
+// Either way, the first draft keeps its words.
+spec fn shows(markup: [u8], before: [u8], after: [u8], words_only: Bool) -> Bool {
+  reads_back(markup, before, after, words_only)
+    and words_of(read_back(markup, :inserted, :kept)) == words_of(before)
 }
 
 // No way to line up the drafts' words would leave fewer in the marks.
@@ -69,15 +75,18 @@ spec fn marks_fewest(markup: [u8], before: [u8], after: [u8]) -> Bool {
 }
 
 fn main() -> u8 {
-  // What's printed shows the two files that were named, in that order, with the fewest edits.
+  // What's printed shows the two files that were named, in that order, with the fewest edits. A
+  // leading byte-order mark reads back too, but stands apart from the words.
   claim before io.write_stdout(markup) {
     any cli.read<Options>(_, _, _, _, _) returned options {
       any io.read(first_path, _) returned first {
         any io.read(second_path, _) returned second {
+          body = markup_body(markup, options.words_only)
           first_path == options.before.path()
             and second_path == options.after.path()
-            and shows(markup, first, second, options.words_only)
-            and marks_fewest(markup, first, second)
+            and reads_back(markup, first, second, options.words_only)
+            and shows(body, file_body(first), file_body(second), options.words_only)
+            and marks_fewest(body, file_body(first), file_body(second))
         }
       }
     }
@@ -103,10 +112,13 @@ fn main() -> u8 {
 
   // The old comparer is asked about the drafts that were printed, and the words in their marks.
   claim before confirm(first, second, counts) {
-    any io.write_stdout(markup) returned _ {
-      shows(markup, first.text, second.text, words_only: true)
-        and marked_words(markup, :deleted) == counts.deleted
-        and marked_words(markup, :inserted) == counts.inserted
+    any cli.read<Options>(_, _, _, _, _) returned options {
+      any io.write_stdout(markup) returned _ {
+        body = markup_body(markup, options.words_only)
+        shows(body, first.text, second.text, options.words_only)
+          and marked_words(body, :deleted) == counts.deleted
+          and marked_words(body, :inserted) == counts.inserted
+      }
     }
   }
 

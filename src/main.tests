@@ -1,6 +1,7 @@
 // These tests run the real main, with the real C module, on a simulated machine.
 import server/scenarios { CommandResult, run_command, start_command, write_file }
 import ./old_comparer { ChangedWords, OldComparer }
+import ./samples { Fragment, joined }
 
 fn with_drafts(before: [u8], after: [u8], scene: fn()) {
   scenarios.run(main, autostart: false, () => {
@@ -102,13 +103,13 @@ test "every other byte is compared" with scenarios {
   })
 }
 
-const bom = "\u{feff}"
+const bom_text = "\u{feff}"
 
 // Writes a byte-order mark as "BOM", in the drafts and in the answer.
 fn check_spelled(flag: Str, before: Str, after: Str, markup: Str, counts: Str) {
-  with_drafts(before.replace("BOM", bom), after.replace("BOM", bom), () => {
+  with_drafts(before.replace("BOM", bom_text), after.replace("BOM", bom_text), () => {
     expect run_command("{flag} first second") == CommandResult {
-      stdout: markup.replace("BOM", bom),
+      stdout: markup.replace("BOM", bom_text),
       stderr: "{counts} inserted. The old comparer agrees.\n",
     }
   })
@@ -143,4 +144,40 @@ test "and if only words are wanted, it's shown as the second draft has it" with 
     ("BOMBOM", "", "[-BOM-]", "1 word deleted, 0"),
   )
   check_spelled("--words-only", before, after, markup, counts)
+}
+
+// A NUL byte would be refused. The fragments may have more byte-order marks, even at the start.
+fn drawn_file(has_bom: Bool, fragments: [Fragment]) -> List<u8> {
+  concat([
+    if has_bom { bom_text } else { "" },
+    joined(fragments.filter(fragment => fragment != :zero)),
+  ])
+}
+
+test "a leading byte-order mark never changes the counts, or where the edits land" (
+  xs: List<Fragment>,
+  ys: List<Fragment>,
+  boms: (Bool, Bool),
+  words_only: Bool,
+) with scenarios {
+  (before, after) = (drawn_file(boms.0, xs), drawn_file(boms.1, ys))
+  opening = match (before.starts_with(bom_text), after.starts_with(bom_text), words_only) {
+    (true, true, _) | (false, true, true) => "BOM"
+    (true, false, false) => "[-BOM-]"
+    (false, true, false) => `{+BOM+}`
+    else => ""
+  }
+
+  plain = compare(
+    Draft.split(before.strip_prefix(bom_text) else before),
+    Draft.split(after.strip_prefix(bom_text) else after),
+    if words_only { :words_only } else { :all_changes },
+  )
+  with_drafts(before, after, () => {
+    flag = if words_only { "--words-only" } else { "" }
+    expect run_command("{flag} first second") == CommandResult {
+      stdout: opening.replace("BOM", bom_text) + marked_up(plain.pieces).utf8_lossy(),
+      stderr: "{describe(plain.counts)}. The old comparer agrees.\n",
+    }
+  })
 }

@@ -11,6 +11,7 @@ pub table Fragment | bytes: [u8] {
   vertical_tab     | "\x0b"
   zero             | "\x00"
   latin_1          | pound_in_latin_1
+  byte_order_mark  | "\u{feff}"
   backslash        | `\`
   open_square      | "["
   close_square     | "]"

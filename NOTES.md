@@ -10,25 +10,24 @@
 - **May the edits be more than the fewest, if that's much quicker?** Taken as no, so a heavy rewrite is
   slow (README.md has times), and so is a long new chapter with edits on both sides of it. The
   alternative is to stop searching at some limit, and say that the counts may be too high.
-- **Should a byte-order mark be skipped, and UTF-16 be refused or decoded?** Taken as no, since the old
-  splitter is kept. So a mark in just one draft shows as a changed first word that looks the same, a
-  new first sentence can't slide in front of one, and UTF-16 gives unreadable output with no warning.
 - **Should the last line start on a line of its own?** No newline is added to the text, so that it reads
   back exactly. On a terminal, the counts then follow straight on if the text doesn't end in one.
 
 ## Rules that must always hold
 1. Applying the edits to my first draft gives my second, byte for byte.
-2. I can't mistake my own text for a mark: both drafts can be read back from what's printed. If I ask
-   for `--words-only`, I lose the first one's spacing, but none of its words.
+2. I can't mistake my own text for a mark: both drafts can be read back from what's printed, byte-order
+   marks included. If I ask for `--words-only`, I lose the first one's spacing and its leading
+   byte-order mark, but none of its words.
 3. The new method deletes and inserts as many words as the old one, which is the fewest possible.
 4. Moving an edit to make it read better never adds a changed word.
 5. Long drafts don't run me out of memory: it grows with their lengths, not with their product.
 6. I'm told that the counts match only if the old comparer really ran and agreed.
 7. If a draft has a NUL byte, I get a refusal, and no marked-up text.
+8. A leading byte-order mark never changes the counts, or where the edits land.
 
 ## Other rules
-- A word is a run of bytes between ASCII white space. Case, punctuation and a byte-order mark are part
-  of it. Nothing is decoded.
+- A word is a run of bytes between ASCII white space. Case and punctuation are part of it. Nothing is
+  decoded.
 - Only the first draft that can't be read or has a NUL byte is reported.
 - An ambiguous edit goes where it's whole sentences. Failing that, it goes beside a change in the other
   draft, as a replacement, and failing that, to the strongest breaks: paragraph, sentence, clause, line.

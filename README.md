@@ -25,6 +25,10 @@ whole sentences or phrases.
 - Drafts have to be plain text, such as UTF-8 or Latin-1. One that has a NUL byte anywhere is refused,
   as UTF-16 and .docx files usually are. Such a file isn't noticed if it has no NUL, and no other byte
   is refused.
+- One UTF-8 byte-order mark (BOM) at the very start of a draft is no part of any word. It's printed
+  first: bare if both drafts have one, and otherwise by itself as `[-BOM-]` or `{+BOM+}`. With
+  `--words-only`, it's bare if the second draft has one, and otherwise left out. Anywhere else, even
+  straight after the first, those bytes are part of a word.
 - It exits with 0 whether or not the drafts differ, 1 if the two methods' counts do, 2 for a wrong
   command line or a draft that can't be read or is refused, and 3 if any of the marked-up text or the
   last line was lost. A panic or a lack of memory ends it with 101 or 102.
@@ -47,6 +51,8 @@ The rest hold for drafts of any length and with any other bytes, in every compar
 - The text that's printed reads back as the two files that were named, byte for byte. With
   `--words-only`, the second is still exact, and the first has the same words in the same order.
   Nothing else goes to standard output.
+- A leading byte-order mark is printed as described above, and never changes the counts. The words and
+  marks in this list are those that follow it.
 - The printed edits are the fewest possible: no other way to line up the words deletes or inserts
   fewer, even when the last line says "Not confirmed". The search for them always ends.
 - The printed marks hold exactly as many words as are counted, and no edit starts or ends inside a
@@ -71,6 +77,7 @@ counts are checked against the old table.
 - Where edits land. On drawn drafts, an unchanged sentence or heading is matched with its copy, and no
   sentence is partly marked if a draft only gains or only loses sentences. On drawn runs, sliding makes
   an edit whole sentences if it can. Replacements and weaker breaks are tested by examples.
+- That a leading byte-order mark moves no edit, on drawn drafts.
 - Finding where sentences end, on drawn English text with quotes, abbreviations, footnotes and lists.
 - That `--words-only` leaves no mark that's only white space.
 - The C module, reading the files, printing, the wording and numbers of the last line, and the other

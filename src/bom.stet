@@ -1,4 +1,41 @@
 // One UTF-8 byte-order mark (BOM) at the very start of a file is no part of any word.
+part proofs/bom
+
+import ./edits { Change, Marking }
+import ./markup { read_back, reads_back }
+
+const bom: [u8] = [0xef, 0xbb, 0xbf]
+
+pub fn without_bom(file: [u8]) -> [u8] {
+  claim result == file_body(file)
+
+  file.strip_prefix(bom) else file
+}
+
+// Puts the files' BOMs in front of the markup of the rest of them.
+pub fn with_boms(take markup: List<u8>, before: [u8], after: [u8], marking: Marking) -> List<u8> {
+  spec words_only = marking == :words_only
+  proved require reads_back(markup, file_body(before), file_body(after), words_only)
+  claim reads_back(result, before, after, words_only)
+  claim markup_body(result, words_only) == old markup
+
+  proof reads_opening(markup, :deleted)
+  proof reads_opening(markup, :inserted)
+  start = opening(before.starts_with(bom), after.starts_with(bom), marking)
+  markup.replace_range(0, 0, copy start.bytes)
+  proof reads_opening(markup, :deleted)
+  proof reads_opening(markup, :inserted)
+  markup
+}
+
+table opening(before_has_bom: Bool, after_has_bom: Bool, marking: Marking) -> Str {
+  false | false | _            => ""
+  true  | true  | _            => "\u{feff}"
+  true  | false | :all_changes => "[-\u{feff}-]"
+  true  | false | :words_only  => ""
+  false | true  | :all_changes => "\{+\u{feff}+}"
+  false | true  | :words_only  => "\u{feff}"
+}
 
 // What follows a file's BOM, or all of it if it has none.
 pub spec fn file_body(file: [u8]) -> [u8] {

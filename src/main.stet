@@ -4,11 +4,12 @@
 import cli
 import io
 import ./alignment { Alignment }
-import ./bom { file_body, markup_body }
+import ./bom { file_body, markup_body, with_boms, without_bom }
 import ./comparison { Counts, compare }
 import ./confirm { Verdict, confirm }
 import ./draft { Draft }
-import ./markup { marked_up, marked_words, read_back }
+import ./edits { Marking }
+import ./markup { marked_up, marked_words, read_back, reads_back }
 import ./words { words_of }
 
 // Compares two drafts word by word, and marks what was [-deleted-] and {+inserted+}.
@@ -52,13 +53,7 @@ fn explain(verdict: Verdict) -> Text {
   }
 }
 
-// The second draft reads back exactly. So does the first, unless only words are wanted.
-spec fn reads_back(markup: [u8], before: [u8], after: [u8], words_only: Bool) -> Bool {
-  read_back(markup, :deleted, :kept) == after
-    and (words_only or read_back(markup, :inserted, :kept) == before)
-}
-
-// Either way, the first draft keeps its words.
+// The drafts read back, and the first keeps its words even with --words-only.
 spec fn shows(markup: [u8], before: [u8], after: [u8], words_only: Bool) -> Bool {
   reads_back(markup, before, after, words_only)
     and words_of(read_back(markup, :inserted, :kept)) == words_of(before)
@@ -141,10 +136,11 @@ fn main() -> u8 {
     return io.report(exit_unreadable, "drafts: {e}")
   }
 
-  before = Draft.split(before_text)
-  after = Draft.split(after_text)
-  found = compare(before, after, if options.words_only { :words_only } else { :all_changes })
-  io.write_stdout(marked_up(found.pieces)) catch e {
+  before = Draft.split(without_bom(before_text))
+  after = Draft.split(without_bom(after_text))
+  marking: Marking = if options.words_only { :words_only } else { :all_changes }
+  found = compare(before, after, marking)
+  io.write_stdout(with_boms(marked_up(found.pieces), before_text, after_text, marking)) catch e {
     return io.report(exit_output_lost, "drafts: the output is incomplete: {e}")
   }
 

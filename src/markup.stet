@@ -28,6 +28,12 @@ pub spec fn read_back(markup: [u8], skipped: Change, inside: Change) -> [u8] {
   (if inside == skipped { [] } else { [markup[at]] }) + read_back(markup[at + 1..], skipped, inside)
 }
 
+// The second draft reads back exactly. So does the first, unless only words are wanted.
+pub spec fn reads_back(markup: [u8], before: [u8], after: [u8], words_only: Bool) -> Bool {
+  read_back(markup, :deleted, :kept) == after
+    and (words_only or read_back(markup, :inserted, :kept) == before)
+}
+
 // How many words a reader finds inside the marks of one kind.
 pub spec fn marked_words(markup: [u8], change: Change) -> Int {
   words_of(marked_text(markup, change, :kept)).size

@@ -14,6 +14,7 @@ MAX_MEGABYTES = 400  # The old table would take 4 TB for a million words.
 MAX_SECONDS = 60  # Each run takes about one.
 AGREES = "The old comparer agrees."
 TOO_LONG = "Not confirmed: the drafts are too long for the old comparer."
+BOM = b"\xef\xbb\xbf"
 
 # The simpler (?:\\.|[^\\])*? takes a gigabyte here, which would count toward each child's peak.
 TEXT = rb"([^\\]*?(?:\\.[^\\]*?)*?)"
@@ -90,9 +91,11 @@ def long_report():
         revised[at] = b"The new%d sentence of a draft%d. " % (at, at) + revised[at]
         revised[at + 100] = b""
 
-    markup = check("a long report", b"".join(sentences), b"".join(revised), TOO_LONG, (5000, 1500))
+    before, after = b"".join(sentences), b"".join(revised)
+    markup = check("a long report", before, after, TOO_LONG, (5000, 1500))
     assert len(re.findall(rb"\{\+The new\d+ sentence of a draft\d+\. \+\}", markup)) == 250
     assert len(re.findall(rb"\. \[-The [^.]*\. -\]", markup)) == 250
+    assert run_on(BOM + before, after).stdout == b"[-" + BOM + b"-]" + markup
 
 
 def revised(words, vocabulary):

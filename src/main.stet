@@ -87,6 +87,15 @@ fn main() -> u8 {
     }
   }
 
+  // One name is one draft, even if reading it again would give other bytes, as a pipe does.
+  claim before io.write_stdout(markup) {
+    any cli.read<Options>(_, _, _, _, _) returned options {
+      if options.before.text() == options.after.text() {
+        every io.read(_, _) returned text { reads_back(markup, text, text, options.words_only) }
+      }
+    }
+  }
+
   // A draft with a NUL byte isn't plain text. It gets a refusal, and no marked-up text or counts.
   claim every io.read(_, _) returned text {
     if text.has(0) {

@@ -29,6 +29,8 @@ whole sentences or phrases.
   first: bare if both drafts have one, and otherwise by itself as `[-BOM-]` or `{+BOM+}`. With
   `--words-only`, it's bare if the second draft has one, and otherwise left out. Anywhere else, even
   straight after the first, those bytes are part of a word.
+- If the two names are spelled the same, they're one draft, which is read once, so it may be a pipe.
+  One pipe under two different names isn't noticed, and the second draft is then empty.
 - It exits with 0 whether or not the drafts differ, 1 if the two methods' counts do, 2 for a wrong
   command line or a draft that can't be read or is refused, and 3 if any of the marked-up text or the
   last line was lost. A panic or a lack of memory ends it with 101 or 102.
@@ -50,7 +52,7 @@ that can be read are refused for nothing else.
 The rest hold for drafts of any length and with any other bytes, in every comparison that finishes.
 - The text that's printed reads back as the two files that were named, byte for byte. With
   `--words-only`, the second is still exact, and the first has the same words in the same order.
-  Nothing else goes to standard output.
+  Nothing else goes to standard output. A name that's given twice is the same draft on both sides.
 - A leading byte-order mark is printed as described above, and never changes the counts. The words and
   marks in this list are those that follow it.
 - The printed edits are the fewest possible: no other way to line up the words deletes or inserts

@@ -40,6 +40,13 @@ fn read_draft(file: cli.File) -> List<u8> {
   text
 }
 
+// A name that's given twice is only read once, since a pipe would be empty the second time.
+fn read_drafts(options: Options) -> (List<u8>, List<u8>) {
+  before = read_draft(options.before)
+  is_same_name = options.before.text() == options.after.text()
+  (before, if is_same_name { before } else { read_draft(options.after) })
+}
+
 fn describe(counts: Counts) -> Text {
   "{counts.deleted.with_noun("word", "words")} deleted, {counts.inserted.with_commas()} inserted"
 }
@@ -52,6 +59,8 @@ fn explain(verdict: Verdict) -> Text {
     :out_of_memory => "Not confirmed: the old comparer ran out of memory."
   }
 }
+
+spec fn names_one_draft(options: Options) -> Bool { options.before.text() == options.after.text() }
 
 // The drafts read back, and the first keeps its words even with --words-only.
 spec fn shows(markup: [u8], before: [u8], after: [u8], words_only: Bool) -> Bool {
@@ -78,7 +87,7 @@ fn main() -> u8 {
         any io.read(second_path, _) returned second {
           body = markup_body(markup, options.words_only)
           first_path == options.before.path()
-            and second_path == options.after.path()
+            and (second_path == options.after.path() or names_one_draft(options))
             and reads_back(markup, first, second, options.words_only)
             and shows(body, file_body(first), file_body(second), options.words_only)
             and marks_fewest(body, file_body(first), file_body(second))
@@ -90,7 +99,7 @@ fn main() -> u8 {
   // One name is one draft, even if reading it again would give other bytes, as a pipe does.
   claim before io.write_stdout(markup) {
     any cli.read<Options>(_, _, _, _, _) returned options {
-      if options.before.text() == options.after.text() {
+      if names_one_draft(options) {
         every io.read(_, _) returned text { reads_back(markup, text, text, options.words_only) }
       }
     }
@@ -141,7 +150,7 @@ fn main() -> u8 {
   }
 
   options = cli.read<Options>("drafts") catch e { return cli.report(e) }
-  (before_text, after_text) = (read_draft(options.before), read_draft(options.after)) catch e {
+  (before_text, after_text) = read_drafts(options) catch e {
     return io.report(exit_unreadable, "drafts: {e}")
   }
 
@@ -149,7 +158,14 @@ fn main() -> u8 {
   after = Draft.split(without_bom(after_text))
   marking: Marking = if options.words_only { :words_only } else { :all_changes }
   found = compare(before, after, marking)
-  io.write_stdout(with_boms(marked_up(found.pieces), before_text, after_text, marking)) catch e {
+  markup = with_boms(marked_up(found.pieces), before_text, after_text, marking)
+
+  spec body = markup_body(markup, options.words_only)
+  prove reads_back(markup, before_text, after_text, options.words_only)
+  prove shows(body, file_body(before_text), file_body(after_text), options.words_only)
+  prove marks_fewest(body, file_body(before_text), file_body(after_text))
+
+  io.write_stdout(markup) catch e {
     return io.report(exit_output_lost, "drafts: the output is incomplete: {e}")
   }
 

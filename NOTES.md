@@ -1,24 +1,15 @@
 # Notes
 
 ## Open questions about the spec
-- **Is a change of spacing a changed word?** Taken as no. Words are compared without the white space
-  around them, so rewrapping a paragraph changes no word. The new spacing is still marked, since the
-  edits have to give the second draft byte for byte. `--words-only` hides those marks.
-- **How small is "small enough for both"?** Taken as an old table of at most 64 MiB, which is two
-  drafts of 4,095 words each.
-- **Do ambiguous deletions move too?** The spec names insertions. Deletions are treated alike.
-- **May the edits be more than the fewest, if that's much quicker?** Taken as no, so a heavy rewrite is
-  slow (README.md has times), and so is a long new chapter with edits on both sides of it. The
-  alternative is to stop searching at some limit, and say that the counts may be too high.
-- **Should the last line start on a line of its own?** No newline is added to the text, so that it reads
-  back exactly. On a terminal, the counts then follow straight on if the text doesn't end in one.
+None.
 
 ## Rules that must always hold
 1. Applying the edits to my first draft gives my second, byte for byte.
 2. I can't mistake my own text for a mark: both drafts can be read back from what's printed, byte-order
    marks included. If I ask for `--words-only`, I lose the first one's spacing and its leading
    byte-order mark, but none of its words.
-3. The new method deletes and inserts as many words as the old one, which is the fewest possible.
+3. The new method deletes and inserts as many words as the old one, which is the fewest possible,
+   however long it takes to find them.
 4. Moving an edit to make it read better never adds a changed word.
 5. Long drafts don't run me out of memory: it grows with their lengths, not with their product.
 6. I'm told that the counts match only if the old comparer really ran and agreed.
@@ -28,10 +19,14 @@
 ## Other rules
 - A word is a run of bytes between ASCII white space. Case and punctuation are part of it. Nothing is
   decoded.
+- Spacing isn't a word, so rewrapping a paragraph changes no word.
+- Drafts are "small enough for both" if the old table takes at most 64 MiB.
+- No newline is added, to the text or before the counts. On a terminal, the counts follow straight on
+  if the text doesn't end in one.
 - Only the first draft that can't be read or has a NUL byte is reported.
-- An ambiguous edit goes where it's whole sentences. Failing that, it goes beside a change in the other
-  draft, as a replacement, and failing that, to the strongest breaks: paragraph, sentence, clause, line.
-  Of equally good places it takes the last.
+- An ambiguous insertion or deletion goes where it's whole sentences. Failing that, it goes beside a
+  change in the other draft, as a replacement, and failing that, to the strongest breaks: paragraph,
+  sentence, clause, line. Of equally good places it takes the last.
 - A sentence ends at a blank line, or at `.`, `!`, `?` or `…` and any closing quotes, brackets or
   footnote numbers. Lines may end in LF, CR LF or CR. It doesn't end before a word that starts with a to
   z, nor at initials (`J.`, `U.S.`), a list's number (one or two digits that start a line) or an English

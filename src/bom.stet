@@ -19,8 +19,6 @@ pub fn with_boms(take markup: List<u8>, before: [u8], after: [u8], marking: Mark
   claim reads_back(result, before, after, words_only)
   claim markup_body(result, words_only) == old markup
 
-  proof reads_opening(markup, :deleted)
-  proof reads_opening(markup, :inserted)
   start = opening(before.starts_with(bom), after.starts_with(bom), marking)
   markup.replace_range(0, 0, copy start.bytes)
   proof reads_opening(markup, :deleted)

@@ -5,21 +5,15 @@ proof fn reads_opening(markup: [u8], skipped: Change) {
   require skipped != :kept
   claim if markup is [0xef, 0xbb, 0xbf, ..] {
     read_back(markup, skipped, :kept) == bom + read_back(markup[3..], skipped, :kept)
-  } by {
-    unfold read_back(markup, skipped, :kept) 3
   }
 
   claim if markup is ['[', '-', 0xef, 0xbb, 0xbf, '-', ']', ..] {
     read_back(markup, skipped, :kept)
       == (if skipped == :deleted { [] } else { bom }) + read_back(markup[7..], skipped, :kept)
-  } by {
-    unfold read_back(markup, skipped, :kept) 5
   }
 
   claim if markup is ['{', '+', 0xef, 0xbb, 0xbf, '+', '}', ..] {
     read_back(markup, skipped, :kept)
       == (if skipped == :inserted { [] } else { bom }) + read_back(markup[7..], skipped, :kept)
-  } by {
-    unfold read_back(markup, skipped, :kept) 5
   }
 }

@@ -25,26 +25,24 @@ const exit_counts_differ = 1
 const exit_unreadable = 2
 const exit_output_lost = 3
 
-data NotPlainText { file: cli.File }
+data NotPlainText { name: Text }
 
 NotPlainText is Shown {
-  fn text(self) -> LogLine {
-    "{@file.text()}: it has a NUL byte, so save it as UTF-8 plain text"
-  }
+  fn text(self) -> LogLine { "{@name}: it has a NUL byte, so save it as UTF-8 plain text" }
 }
 
 // UTF-16 and a word processor's own formats nearly always have a NUL byte, and plain text has none.
-fn read_draft(file: cli.File) -> List<u8> {
-  text = io.read(file.path())
-  if text.has(0) { fail NotPlainText { file } }
+fn read_draft(path: Path) -> List<u8> {
+  text = io.read(path)
+  if text.has(0) { fail NotPlainText { name: path.display() } }
   text
 }
 
 // A name that's given twice is only read once, since a pipe would be empty the second time.
 fn read_drafts(options: Options) -> (List<u8>, List<u8>) {
-  before = read_draft(options.before)
+  before = read_draft(options.before.path())
   is_same_name = options.before.text() == options.after.text()
-  (before, if is_same_name { before } else { read_draft(options.after) })
+  (before, if is_same_name { before } else { read_draft(options.after.path()) })
 }
 
 fn describe(counts: Counts) -> Text {

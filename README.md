@@ -53,8 +53,8 @@ The rest hold for drafts of any length and with any other bytes, in every compar
 - The text that's printed reads back as the two files that were named, byte for byte. With
   `--words-only`, the second is still exact, and the first has the same words in the same order.
   Nothing else goes to standard output. A name that's given twice is the same draft on both sides.
-- A leading byte-order mark is printed as described above, and never changes the counts. The words and
-  marks in this list are those that follow it.
+- A leading byte-order mark is printed as described above, and never changes the counts. Throughout
+  this list, the words and edits are those that follow it.
 - The printed edits are the fewest possible: no other way to line up the words deletes or inserts
   fewer, even when the last line says "Not confirmed". The search for them always ends.
 - The printed marks hold exactly as many words as are counted, and no edit starts or ends inside a
@@ -82,7 +82,7 @@ counts are checked against the old table.
 - That a leading byte-order mark moves no edit, on drawn drafts.
 - Finding where sentences end, on drawn English text with quotes, abbreviations, footnotes and lists.
 - That `--words-only` leaves no mark that's only white space.
-- The C module, reading the files, printing, the wording and numbers of the last line, and the other
-  exit codes.
+- The C module, reading the files, printing, the wording and numbers of the last line, which file a
+  refusal names, and the other exit codes.
 - That moving the edits ends, and that the whole run finishes without a panic, and its time and memory,
   on drafts of up to a million words.

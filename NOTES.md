@@ -1,20 +1,29 @@
 # Notes
 
 ## Open questions about the spec
-None.
+- A word may begin with the bytes of a byte-order mark, as where two files were joined. If my choice of
+  changes puts that word at the very start of a result that has no leading byte-order mark, a later
+  comparison takes those bytes for one. Should something be put in front to prevent that? For now
+  nothing is, since all that's unmarked has to stay as it is. No byte is lost.
 
 ## Rules that must always hold
 1. Applying the edits to my first draft gives my second, byte for byte.
-2. I can't mistake my own text for a mark: both drafts can be read back from what's printed, byte-order
-   marks included. If I ask for `--words-only`, I lose the first one's spacing and its leading
-   byte-order mark, but none of its words.
+2. I can't mistake my own text for a mark: both drafts can be read back from the marked-up text,
+   byte-order marks included. If I ask for `--words-only`, I lose the first one's spacing and its
+   leading byte-order mark, but none of its words.
 3. The new method deletes and inserts as many words as the old one, which is the fewest possible,
    however long it takes to find them.
 4. Moving an edit to make it read better never adds a changed word.
 5. Long drafts don't run me out of memory: it grows with their lengths, not with their product.
 6. I'm told that the counts match only if the old comparer really ran and agreed.
-7. If a draft has a NUL byte, I get a refusal, and no marked-up text.
+7. If a draft has a NUL byte, I get a refusal, and nothing on standard output.
 8. A leading byte-order mark never changes the counts, or where the edits land.
+9. Accepting every change gives my second draft, byte for byte. Rejecting every change gives my first,
+   byte for byte, or with `--words-only` its words.
+10. Whatever I pick, each number means the change that the list shows under it. That change is taken or
+    undone whole, and no word is lost, split or run into another.
+11. The list hides nothing: every mark of the comparison is in exactly one of its lines.
+12. No draft's file is altered.
 
 ## Other rules
 - A word is a run of bytes between ASCII white space. Case and punctuation are part of it. Nothing is
@@ -41,6 +50,11 @@ None.
 - With `--words-only`, an insertion's leading white space is left outside its mark where the first
   draft's words would otherwise run together.
 - In a replacement, the deletion is printed first.
-- If the counts differ, the marked-up text is still printed. If the old table can't be allocated, the
-  counts are "Not confirmed", and the exit code is 0.
+- If the counts differ, the marked-up text, the list or the resulting draft is still printed. If the old
+  table can't be allocated, the counts are "Not confirmed", and the exit code is 0.
+- `--list` and `--words-only` may be repeated. A number in NUMBERS may have leading zeros, but no sign.
+- A wrong command line, such as malformed NUMBERS, is reported before the drafts are read. A number
+  that's past the last change is only found once they've been compared.
+- That refusal says "there is 1 change", "there are 0 changes" or "there are 1,200 changes". The
+  numbers in the list have no commas.
 - The search counts in 32 bits, so a draft of over four billion words ends in a panic.

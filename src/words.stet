@@ -8,6 +8,15 @@ pub fn is_blank(text: [u8]) -> Bool {
   every i in 0..text.size { is_spacing(text[i]) }
 }
 
+pub fn word_count(text: [u8]) -> Size {
+  var count: Size = 0
+  for at, byte in text {
+    if not is_spacing(byte) and (at == 0 or is_spacing(text[at - 1])) { count += 1 }
+  }
+
+  count
+}
+
 // A text's words, in order. Claims use this, so that they don't depend on the splitter.
 pub spec fn words_of(text: [u8]) -> List<List<u8>> {
   claim if text.size > 0 and not is_spacing(text[text.size - 1]) { result.size > 0 }

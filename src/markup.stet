@@ -2,7 +2,7 @@
 part proofs/markup
 
 import ./edits { Change, Piece, text_without, words_in }
-import ./words { padding_adds_no_words, words_join, words_of }
+import ./words { is_spacing, padding_adds_no_words, words_join, words_of }
 
 // The two bytes that open a change, and the two that close it.
 data Marks { open: [u8; 2], close: [u8; 2] }
@@ -83,6 +83,42 @@ pub fn marked_up(pieces: [Piece]) -> List<u8> {
   proof counts_pieces(pieces, :inserted)
   proof counts_pieces(pieces, :deleted)
   out
+}
+
+// Writes a piece as `marked_up` does, but with no line break. Unmarked white space becomes one
+// space, even if it began in an earlier piece, and marked white space is spelled out.
+pub fn add_on_one_line(edit out: List<u8>, piece: Piece) {
+  around = marks(piece.change) else {
+    for byte in piece.text {
+      if not is_spacing(byte) {
+        add_escaped(edit out, [byte])
+      } else if out.last() != ' ' {
+        out.push(' ')
+      }
+    }
+
+    return
+  }
+
+  out.extend(around.open)
+  for byte in piece.text {
+    if escape_letter(byte) is some(letter) {
+      out.extend(['\\', letter])
+    } else {
+      add_escaped(edit out, [byte])
+    }
+  }
+
+  out.extend(around.close)
+}
+
+table escape_letter(byte: u8) -> u8? {
+  '\n'   => 'n'
+  '\r'   => 'r'
+  '\t'   => 't'
+  '\x0b' => 'v'
+  '\x0c' => 'f'
+  else   => none
 }
 
 // Where a draft's own bytes would spell a mark, a backslash goes between them. So a backslash has

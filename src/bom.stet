@@ -19,20 +19,28 @@ pub fn with_boms(take markup: List<u8>, before: [u8], after: [u8], marking: Mark
   claim reads_back(result, before, after, words_only)
   claim markup_body(result, words_only) == old markup
 
-  start = opening(before.starts_with(bom), after.starts_with(bom), marking)
+  start = opening(bom_change(before, after, marking))
   markup.replace_range(0, 0, copy start.bytes)
   proof reads_opening(markup, :deleted)
   proof reads_opening(markup, :inserted)
   markup
 }
 
-table opening(before_has_bom: Bool, after_has_bom: Bool, marking: Marking) -> Str {
-  false | false | _            => ""
-  true  | true  | _            => "\u{feff}"
-  true  | false | :all_changes => "[-\u{feff}-]"
-  true  | false | :words_only  => ""
-  false | true  | :all_changes => "\{+\u{feff}+}"
-  false | true  | :words_only  => "\u{feff}"
+// How the files' BOMs are shown. It's none if they aren't.
+pub fn bom_change(before: [u8], after: [u8], marking: Marking) -> Change? {
+  match (before.starts_with(bom), after.starts_with(bom), marking) {
+    (false, false, _) | (true, false, :words_only) => none
+    (true, true, _) | (false, true, :words_only) => :kept
+    (true, false, :all_changes) => :deleted
+    (false, true, :all_changes) => :inserted
+  }
+}
+
+table opening(change: Change?) -> Str {
+  none            => ""
+  some(:kept)     => "\u{feff}"
+  some(:deleted)  => "[-\u{feff}-]"
+  some(:inserted) => "\{+\u{feff}+}"
 }
 
 // What follows a file's BOM, or all of it if it has none.

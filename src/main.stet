@@ -1,14 +1,17 @@
-// drafts [--words-only] BEFORE AFTER
+// drafts [--words-only] [--list] BEFORE AFTER
 //
-// Prints the marked-up text on standard output, and the counts on standard error.
+// Prints the marked-up text on standard output, or else what the option asks for. The counts go to
+// standard error.
 import cli
 import io
 import ./alignment { Alignment }
-import ./bom { file_body, markup_body, with_boms, without_bom }
+import ./bom { bom_change, file_body, markup_body, with_boms, without_bom }
+import ./changes { Changes }
 import ./comparison { Counts, compare }
 import ./confirm { Verdict, confirm }
 import ./draft { Draft }
 import ./edits { Marking }
+import ./listing { listed }
 import ./markup { marked_up, marked_words, read_back, reads_back }
 import ./words { words_of }
 
@@ -17,9 +20,12 @@ data Options {
   before: cli.File,  // the first draft
   after: cli.File,   // the second draft
   words_only: Bool,  // don't mark changes of spacing, such as rewrapped lines
+  list: Bool,        // list the changes by number
 }
 
 Options is cli.Cli { before as "BEFORE", after as "AFTER" }
+
+fn Options.wants_markup(self) -> Bool { not @list }
 
 const exit_counts_differ = 1
 const exit_unreadable = 2
@@ -77,7 +83,7 @@ spec fn marks_fewest(markup: [u8], before: [u8], after: [u8]) -> Bool {
 }
 
 fn main() -> u8 {
-  // What's printed shows the two files that were named, in that order, with the fewest edits. A
+  // The markup shows the two files that were named, in that order, with the fewest edits. A
   // leading byte-order mark reads back too, but stands apart from the words.
   claim before io.write_stdout(markup) {
     any cli.read<Options>(_, _, _, _, _) returned options {
@@ -86,9 +92,11 @@ fn main() -> u8 {
           body = markup_body(markup, options.words_only)
           first_path == options.before.path()
             and (second_path == options.after.path() or names_one_draft(options))
-            and reads_back(markup, first, second, options.words_only)
-            and shows(body, file_body(first), file_body(second), options.words_only)
-            and marks_fewest(body, file_body(first), file_body(second))
+            and if options.wants_markup() {
+              reads_back(markup, first, second, options.words_only)
+                and shows(body, file_body(first), file_body(second), options.words_only)
+                and marks_fewest(body, file_body(first), file_body(second))
+            }
         }
       }
     }
@@ -97,7 +105,7 @@ fn main() -> u8 {
   // One name is one draft, even if reading it again would give other bytes, as a pipe does.
   claim before io.write_stdout(markup) {
     any cli.read<Options>(_, _, _, _, _) returned options {
-      if names_one_draft(options) {
+      if options.wants_markup() and names_one_draft(options) {
         every io.read(_, _) returned text { reads_back(markup, text, text, options.words_only) }
       }
     }
@@ -126,9 +134,11 @@ fn main() -> u8 {
     any cli.read<Options>(_, _, _, _, _) returned options {
       any io.write_stdout(markup) returned _ {
         body = markup_body(markup, options.words_only)
-        shows(body, first.text, second.text, options.words_only)
-          and marked_words(body, :deleted) == counts.deleted
-          and marked_words(body, :inserted) == counts.inserted
+        if options.wants_markup() {
+          shows(body, first.text, second.text, options.words_only)
+            and marked_words(body, :deleted) == counts.deleted
+            and marked_words(body, :inserted) == counts.inserted
+        }
       }
     }
   }
@@ -156,14 +166,19 @@ fn main() -> u8 {
   after = Draft.split(without_bom(after_text))
   marking: Marking = if options.words_only { :words_only } else { :all_changes }
   found = compare(before, after, marking)
-  markup = with_boms(marked_up(found.pieces), before_text, after_text, marking)
+  output = if options.wants_markup() {
+    markup = with_boms(marked_up(found.pieces), before_text, after_text, marking)
 
-  spec body = markup_body(markup, options.words_only)
-  prove reads_back(markup, before_text, after_text, options.words_only)
-  prove shows(body, file_body(before_text), file_body(after_text), options.words_only)
-  prove marks_fewest(body, file_body(before_text), file_body(after_text))
+    spec body = markup_body(markup, options.words_only)
+    prove reads_back(markup, before_text, after_text, options.words_only)
+    prove shows(body, file_body(before_text), file_body(after_text), options.words_only)
+    prove marks_fewest(body, file_body(before_text), file_body(after_text))
+    markup
+  } else {
+    listed(Changes.of(bom_change(before_text, after_text, marking), found.pieces), before, after)
+  }
 
-  io.write_stdout(markup) catch e {
+  io.write_stdout(output) catch e {
     return io.report(exit_output_lost, "drafts: the output is incomplete: {e}")
   }
 

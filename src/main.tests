@@ -181,3 +181,64 @@ test "a leading byte-order mark never changes the counts, or where the edits lan
     }
   })
 }
+
+const first_report = "Annual report\n\nSales rose by ten percent in the north this year.\n"
+  + "Costs fell.\n\nThe board met twice and will meet again in May.\n"
+
+const second_report = "Annual report\n\nThe year went well.\n\n"
+  + "Sales rose by nine percent in our north this year.\n"
+  + "Costs fell.\n\nThe board met once and will meet soon in May.\n"
+
+const first_barn = "The dog\nran to the\nold barn and\nslept there until\ndawn. It rained.\n"
+const second_barn = "The dog ran to the new barn and slept\nthere until dawn.\n"
+
+fn as_lines(lines: [Str]) -> Text { lines.map(line => "{line}\n").join("") }
+
+test "--list numbers the changes, with their lines and excerpts" with scenarios {
+  report = as_lines([
+    `1. line 3 (was 3): Annual report {+The year went well.\n\n+}Sales rose by`,
+    `2. line 5 (was 3): Sales rose by [-ten-]{+nine+} percent in [-the-]{+our+} north this year. `
+      + "Costs fell.",
+    `3. line 8 (was 6): Costs fell. The board met [-twice-]{+once+} and will meet`,
+    `4. line 8 (was 6): and will meet [-again-]{+soon+} in May.`,
+  ])
+  check_spelled("--list", first_report, second_report, report, "4 words deleted, 8")
+}
+
+test "it lists changes of spacing, and escapes the drafts' own text" with scenarios {
+  check_spelled(
+    "--list",
+    "Use [-1, 1] in C:\\new\rand keep\tit as it is\r\nuntil we are done.\n",
+    "Use [-1, 1] in C:\\new\rand keep it as it is\nuntil we are done.\nThe end.\n",
+    as_lines([
+      `1. line 2 (was 2): 1] in C:\\new and keep[-\t-]{+ +}it as it is`,
+      `2. line 3 (was 3): it as it is[-\r-] until we are done.`,
+      `3. line 4 (was 3): until we are done. {+The end.\n+}`,
+    ]),
+    "0 words deleted, 2",
+  )
+}
+
+test "with --words-only, it still has the first draft's own lines" with scenarios {
+  barn = as_lines([
+    `1. line 1 (was 3): The dog ran to the[-\nold-]{+ new+} barn and slept there until`,
+    `2. line 2 (was 5): and slept there until dawn.[- It rained.-]`,
+  ])
+  check_spelled("--words-only --list", first_barn, second_barn, barn, "3 words deleted, 1")
+}
+
+test "a leading byte-order mark is change 1 if it's marked, and is in no excerpt" with scenarios {
+  (flags, before, after, start) = each(
+    ("--list", "BOM", "", "1. byte-order mark deleted\n2"),
+    ("--list", "", "BOM", "1. byte-order mark inserted\n2"),
+    ("--list", "BOM", "BOM", "1"),
+    ("--list --words-only", "BOM", "", "1"),
+    ("--list --words-only", "", "BOM", "1"),
+  )
+  list = "{start}. line 1 (was 1): [-The-]\{+A+} dog ran.\n"
+  check_spelled(flags, "{before}The dog ran.\n", "{after}A dog ran.\n", list, "1 word deleted, 1")
+}
+
+test "with no changes, the list is empty" with scenarios {
+  check_spelled(each("--list", "--list --list"), "a b\n", "a b\n", "", "0 words deleted, 0")
+}

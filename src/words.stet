@@ -17,6 +17,28 @@ pub fn word_count(text: [u8]) -> Size {
   count
 }
 
+// From the start of the text to the end of its first words, of which there are at most `count`.
+pub fn first_words(text: [u8], count: Size) -> [u8] {
+  var end: Size = 0
+  for _ in 0..count {
+    start = end + (text[end..].find_where(byte => not is_spacing(byte)) else break)
+    end = start + (text[start..].find_where(is_spacing) else text.size - start)
+  }
+
+  text[..end]
+}
+
+// From the start of the text's last words, of which there are at most `count`, to its end.
+pub fn last_words(text: [u8], count: Size) -> [u8] {
+  var start = text.size
+  for _ in 0..count {
+    last = text[..start].find_last_where(byte => not is_spacing(byte)) else break
+    start = if text[..last].find_last_where(is_spacing) is some(space) { space + 1 } else { 0 }
+  }
+
+  text[start..]
+}
+
 // A text's words, in order. Claims use this, so that they don't depend on the splitter.
 pub spec fn words_of(text: [u8]) -> List<List<u8>> {
   claim if text.size > 0 and not is_spacing(text[text.size - 1]) { result.size > 0 }

@@ -4,12 +4,12 @@ part proofs/bom
 import ./edits { Change, Marking }
 import ./markup { read_back, reads_back }
 
-const bom: [u8] = [0xef, 0xbb, 0xbf]
+pub const bom_bytes: [u8] = [0xef, 0xbb, 0xbf]
 
 pub fn without_bom(file: [u8]) -> [u8] {
   claim result == file_body(file)
 
-  file.strip_prefix(bom) else file
+  file.strip_prefix(bom_bytes) else file
 }
 
 // Puts the files' BOMs in front of the markup of the rest of them.
@@ -28,7 +28,7 @@ pub fn with_boms(take markup: List<u8>, before: [u8], after: [u8], marking: Mark
 
 // How the files' BOMs are shown. It's none if they aren't.
 pub fn bom_change(before: [u8], after: [u8], marking: Marking) -> Change? {
-  match (before.starts_with(bom), after.starts_with(bom), marking) {
+  match (before.starts_with(bom_bytes), after.starts_with(bom_bytes), marking) {
     (false, false, _) | (true, false, :words_only) => none
     (true, true, _) | (false, true, :words_only) => :kept
     (true, false, :all_changes) => :deleted

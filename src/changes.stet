@@ -1,4 +1,5 @@
 // Groups the marks into changes, which an editor decides on one by one.
+import ./bom { bom_bytes }
 import ./edits { Change, Piece }
 import ./words { word_count }
 
@@ -24,6 +25,8 @@ pub fn Changes.marked_bom(self) -> Change? {
   if @bom == :kept { none } else { @bom }
 }
 
+pub fn Changes.count(self) -> Size { Int(@marked_bom() is not none) + @groups.size }
+
 // The number of the change at this position in `groups`.
 pub fn Changes.number(self, at: Size) -> Int { Int(@marked_bom() is not none) + at + 1 }
 
@@ -33,6 +36,35 @@ pub fn Changes.unmarked_text(self, at: Size) -> List<u8> {
   first = if at == 0 { 0 } else { @groups[at - 1].next }
   next = if at == @groups.size { @pieces.size } else { @groups[at].first }
   @pieces[first..next].flat_map(piece => piece.text)
+}
+
+// The draft that results, where `accepted` has a decision for each change, in order.
+pub fn Changes.applied(self, accepted: [Bool]) -> List<u8> {
+  require accepted.size == @count()
+
+  var out = List<u8>(), done: Size = 0
+  if @bom is some(change) and (change == :kept or change != dropped(accepted[0])) {
+    out.extend(bom_bytes)
+  }
+
+  for at, group in @groups {
+    add_without(edit out, @pieces[done..group.next], dropped(accepted[@number(at) - 1]))
+    done = group.next
+  }
+
+  for piece in @pieces[done..] { out.extend(piece.text) }
+  out
+}
+
+// Which of a change's marks are left out.
+fn dropped(is_accepted: Bool) -> Change {
+  if is_accepted { :deleted } else { :inserted }
+}
+
+fn add_without(edit out: List<u8>, pieces: [Piece], skipped: Change) {
+  for piece in pieces {
+    if piece.change != skipped { out.extend(piece.text) }
+  }
 }
 
 fn groups_of(pieces: [Piece]) -> List<Group> {

@@ -1,9 +1,10 @@
-// drafts [--words-only] [--list] BEFORE AFTER
+// drafts [--words-only] [--list | --accept NUMBERS | --reject NUMBERS] BEFORE AFTER
 //
 // Prints the marked-up text on standard output, or else what the option asks for. The counts go to
 // standard error.
 import cli
 import io
+import system
 import ./alignment { Alignment }
 import ./bom { bom_change, file_body, markup_body, with_boms, without_bom }
 import ./changes { Changes }
@@ -13,6 +14,7 @@ import ./draft { Draft }
 import ./edits { Marking }
 import ./listing { listed }
 import ./markup { marked_up, marked_words, read_back, reads_back }
+import ./numbers { Numbers }
 import ./words { words_of }
 
 // Compares two drafts word by word, and marks what was [-deleted-] and {+inserted+}.
@@ -21,14 +23,28 @@ data Options {
   after: cli.File,   // the second draft
   words_only: Bool,  // don't mark changes of spacing, such as rewrapped lines
   list: Bool,        // list the changes by number
+  accept: Numbers?,  // print the draft with only these changes made, such as 7,2-4
+  reject: Numbers?,  // print the draft with all changes made but these
+}
+  where Int(list) + Int(accept is not none) + Int(reject is not none) <= 1,
+    "give just one of --list, --accept and --reject"
+
+Options is cli.Cli {
+  before as "BEFORE", after as "AFTER", accept as "--accept NUMBERS", reject as "--reject NUMBERS"
 }
 
-Options is cli.Cli { before as "BEFORE", after as "AFTER" }
+fn Options.wants_markup(self) -> Bool { not @list and @accept is none and @reject is none }
 
-fn Options.wants_markup(self) -> Bool { not @list }
+// Says for each change whether --accept or --reject takes it. It's none if a number is past the
+// last.
+fn Options.accepted(self, count: Size) -> List<Bool>? {
+  numbers = @accept else @reject else panic("one of them was given")
+  named = try numbers.named(count)
+  if @accept is not none { named } else { named.map(is_rejected => not is_rejected) }
+}
 
 const exit_counts_differ = 1
-const exit_unreadable = 2
+const exit_refused = 2
 const exit_output_lost = 3
 
 data NotPlainText { name: Text }
@@ -49,6 +65,16 @@ fn read_drafts(options: Options) -> (List<u8>, List<u8>) {
   before = read_draft(options.before.path())
   is_same_name = options.before.text() == options.after.text()
   (before, if is_same_name { before } else { read_draft(options.after.path()) })
+}
+
+data PastLastChange { count: Size }
+
+PastLastChange is Shown {
+  fn text(self) -> LogLine {
+    verb = if @count == 1 { "is" } else { "are" }
+    how_many = "there {verb} {@count.with_noun("change")}"
+    "a number is past the last change: {system.unquoted_line(how_many)}"
+  }
 }
 
 fn describe(counts: Counts) -> Text {
@@ -118,11 +144,12 @@ fn main() -> u8 {
     }
   }
 
-  // Drafts that can be read are refused for nothing else.
+  // Drafts that can be read are refused for nothing else, unless a number is past the last change.
   claim if result == 2 {
     cli.read<Options> failed _
       or io.read failed _
       or any io.read(_, _) returned text { text.has(0) }
+      or Options.accepted returned none
   }
 
   // Nothing else goes to standard output, apart from what std/cli prints for --help.
@@ -157,9 +184,9 @@ fn main() -> u8 {
     after io.write_stdout(_) returned _ { confirm called and confirm never returned :disagrees(_) }
   }
 
-  options = cli.read<Options>("drafts") catch e { return cli.report(e) }
+  options = cli.read<Options>("drafts", reject_repeats: true) catch e { return cli.report(e) }
   (before_text, after_text) = read_drafts(options) catch e {
-    return io.report(exit_unreadable, "drafts: {e}")
+    return io.report(exit_refused, "drafts: {e}")
   }
 
   before = Draft.split(without_bom(before_text))
@@ -175,7 +202,15 @@ fn main() -> u8 {
     prove marks_fewest(body, file_body(before_text), file_body(after_text))
     markup
   } else {
-    listed(Changes.of(bom_change(before_text, after_text, marking), found.pieces), before, after)
+    changes = Changes.of(bom_change(before_text, after_text, marking), found.pieces)
+    if options.list {
+      listed(changes, before, after)
+    } else {
+      accepted = options.accepted(changes.count())
+        else return io.report(exit_refused, "drafts: {PastLastChange { count: changes.count() }}")
+
+      changes.applied(accepted)
+    }
   }
 
   io.write_stdout(output) catch e {

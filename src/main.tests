@@ -242,3 +242,98 @@ test "a leading byte-order mark is change 1 if it's marked, and is in no excerpt
 test "with no changes, the list is empty" with scenarios {
   check_spelled(each("--list", "--list --list"), "a b\n", "a b\n", "", "0 words deleted, 0")
 }
+
+test "--reject undoes those changes, and --accept the others" with scenarios {
+  result = "Annual report\n\nThe year went well.\n\n"
+    + "Sales rose by ten percent in the north this year.\n"
+    + "Costs fell.\n\nThe board met once and will meet again in May.\n"
+  flags = each("--reject 2,4", "--accept 3,1")
+  check_spelled(flags, first_report, second_report, result, "4 words deleted, 8")
+}
+
+test "the result has no escapes" with scenarios {
+  check_spelled(
+    "--accept 3,1-1,3",
+    "Use [-1, 1] for x and keep C:\\old as it is, then stop here.\n",
+    "Use [-2, 2] for x and keep C:\\new as it is, then go on.\n",
+    "Use [-2, 2] for x and keep C:\\old as it is, then go on.\n",
+    "5 words deleted, 5",
+  )
+}
+
+test "with --words-only, it has the second draft's unmarked spacing" with scenarios {
+  result = "The dog ran to the\nold barn and slept\nthere until dawn.\n"
+  flags = "--words-only --reject 1"
+  check_spelled(flags, "BOM{first_barn}", second_barn, result, "3 words deleted, 1")
+}
+
+test "a marked byte-order mark is decided by itself" with scenarios {
+  (flags, before, after, result) = each(
+    ("--accept 1", "BOMa", "b", "a"),
+    ("--accept 2", "BOMa", "b", "BOMb"),
+    ("--reject 1", "a", "BOMb", "b"),
+    ("--reject 2", "a", "BOMb", "BOMa"),
+    ("--reject 1", "BOMa", "BOMb", "BOMa"),
+    ("--words-only --reject 1", "a", "BOMb", "BOMa"),
+    // These bytes were part of a word. NOTES.md has an open question about that.
+    ("--words-only --reject 1", "BOMBOMa", "b", "BOMa"),
+  )
+  check_spelled(flags, before, after, result, "1 word deleted, 1")
+}
+
+test "a number past the last change is refused, with how many there are" with scenarios {
+  (flags, before, after, how_many) = each(
+    ("--reject 2-5", first_report, second_report, "are 4 changes"),
+    ("--accept 1,99999999999999999999999", first_report, second_report, "are 4 changes"),
+    ("--accept 3", "{bom_text}a", "b", "are 2 changes"),
+    ("--words-only --accept 2", "{bom_text}a", "b", "is 1 change"),
+    ("--reject 1", "a", "a", "are 0 changes"),
+  )
+  with_drafts(before, after, () => {
+    expect run_command("{flags} first second") == CommandResult {
+      exit_code: 2,
+      stderr: "drafts: a number is past the last change: there {how_many}\n",
+    }
+  })
+}
+
+fn check_usage_error(flags: Str, message: Str) {
+  with_drafts(first_report, second_report, () => {
+    result = run_command("{flags} first second")
+    expect result.exit_code == 2 and result.stdout == ""
+    expect result.stderr.contains(message) and not result.stderr.contains("deleted,")
+  })
+}
+
+test "so are numbers that are empty, malformed, 0 or backwards" with scenarios {
+  (option, numbers) = (each("--accept", "--reject"), each("''", "'1, 2'", "-1", "0", "3-2"))
+  check_usage_error("{option} {numbers}", "such as 7,2-4")
+}
+
+test "and two of the options" with scenarios {
+  flags = each("--list --accept 1", "--reject 1 --list", "--accept 1 --reject 2")
+  check_usage_error(flags, "give just one of --list, --accept and --reject")
+}
+
+test "and --accept or --reject twice" with scenarios {
+  option = each("--accept", "--reject")
+  check_usage_error("{option} 1 {option} 1", "{option} was given twice")
+}
+
+test "--words-only may still be repeated" with scenarios {
+  check_spelled("--words-only --words-only", "a b", "a\nb", "a\nb", "0 words deleted, 0")
+}
+
+test "the other refusals and exit codes are the same with any of them" with scenarios {
+  flags = each("--list", "--accept 1", "--reject 1")
+  OldComparer.compare.answer_next(ChangedWords { deleted: [], inserted: [] })
+  with_drafts("a", "b", () => {
+    write_file("third", "\x00")
+    expect run_command("{flags} first third") == refusal("third")
+    expect run_command("{flags} first second").exit_code == 1
+
+    process = start_command("{flags} first second")
+    process.close_output()
+    expect process.wait_for_exit(1m) == 3
+  })
+}

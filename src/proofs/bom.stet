@@ -4,16 +4,17 @@ part of bom
 proof fn reads_opening(markup: [u8], skipped: Change) {
   require skipped != :kept
   claim if markup is [0xef, 0xbb, 0xbf, ..] {
-    read_back(markup, skipped, :kept) == bom + read_back(markup[3..], skipped, :kept)
+    read_back(markup, skipped, :kept) == bom_bytes + read_back(markup[3..], skipped, :kept)
   }
 
   claim if markup is ['[', '-', 0xef, 0xbb, 0xbf, '-', ']', ..] {
     read_back(markup, skipped, :kept)
-      == (if skipped == :deleted { [] } else { bom }) + read_back(markup[7..], skipped, :kept)
+      == (if skipped == :deleted { [] } else { bom_bytes }) + read_back(markup[7..], skipped, :kept)
   }
 
   claim if markup is ['{', '+', 0xef, 0xbb, 0xbf, '+', '}', ..] {
     read_back(markup, skipped, :kept)
-      == (if skipped == :inserted { [] } else { bom }) + read_back(markup[7..], skipped, :kept)
+      == (if skipped == :inserted { [] } else { bom_bytes })
+        + read_back(markup[7..], skipped, :kept)
   }
 }

@@ -1,7 +1,9 @@
 // Groups the marks into changes, which an editor decides on one by one.
+part proofs/changes
+
 import ./bom { bom_bytes }
-import ./edits { Change, Piece }
-import ./words { word_count }
+import ./edits { Change, Piece, text_without, words_in }
+import ./words { is_spacing, word_count, words_join, words_of }
 
 // Marks with fewer unmarked words than this between them belong to one change.
 const words_between_changes = 3
@@ -15,8 +17,70 @@ pub type Changes {
   pub readonly pieces: [Piece],
   pub readonly groups: List<Group>,
 }
+  claim are_groups(@groups, @pieces)
+  claim keeps_words_apart(@pieces, :deleted) and keeps_words_apart(@pieces, :inserted)
+
+// How many changes begin in these pieces. So a mark's number, leaving aside a byte-order mark, is
+// the count for the pieces that end with it.
+pub spec fn change_count(pieces: [Piece]) -> Int {
+  claim result >= 0
+  claim result > 0 or words_since_mark(pieces) >= 3
+
+  last = pieces.last() else return 0
+  earlier = pieces[..pieces.size - 1]
+  change_count(earlier) + Int(last.change != :kept and words_since_mark(earlier) >= 3)
+}
+
+spec fn words_since_mark(pieces: [Piece]) -> Int {
+  last = pieces.last() else return 3
+  if last.change != :kept { return 0 }
+  words_since_mark(pieces[..pieces.size - 1]) + words_of(last.text).size
+}
+
+// Each mark is in the group that has its number, and in no other.
+spec fn are_groups(groups: [Group], pieces: [Piece]) -> Bool {
+  groups.size == change_count(pieces)
+    and (every k in 0..groups.size {
+      group_start(groups, k) <= groups[k].first < groups[k].next <= pieces.size
+        and change_count(pieces[..groups[k].first]) == k
+        and change_count(pieces[..groups[k].first + 1]) == k + 1
+        and change_count(pieces[..groups[k].next]) == k + 1
+        and is_unmarked(pieces, group_start(groups, k), groups[k].first)
+    })
+    and is_unmarked(pieces, group_start(groups, groups.size), pieces.size)
+}
+
+// Where the group before this one ends.
+spec fn group_start(groups: [Group], k: Int) -> Int {
+  if k == 0 { 0 } else { groups[k - 1].next }
+}
+
+spec fn is_unmarked(pieces: [Piece], first: Int, next: Int) -> Bool {
+  every i in first..next { pieces[i].change == :kept }
+}
+
+// In one draft's text, no piece's word runs into another's.
+pub spec fn keeps_words_apart(pieces: [Piece], skipped: Change) -> Bool {
+  words_of(text_without(pieces, skipped)).size == words_left(pieces, skipped)
+}
+
+spec fn words_left(pieces: [Piece], skipped: Change) -> Int {
+  words_in(pieces, :kept) + words_in(pieces, if skipped == :deleted { :inserted } else { :deleted })
+}
+
+// The pieces that are left: all that's unmarked, what an accepted change inserts, and what a
+// rejected one deletes.
+pub spec fn chosen(pieces: [Piece], accepted: [Bool]) -> [Piece] {
+  last = pieces.last() else return []
+  is_left = last.change == :kept
+    or (last.change == :inserted) == (accepted.get(change_count(pieces) - 1) == true)
+  chosen(pieces[..pieces.size - 1], accepted) + if is_left { [last] } else { [] }
+}
 
 pub fn Changes.of(bom: Change?, pieces: [Piece]) -> Changes {
+  proved require keeps_words_apart(pieces, :deleted) and keeps_words_apart(pieces, :inserted)
+  claim result.bom == bom and result.pieces == pieces
+
   Changes { bom, pieces, groups: groups_of(pieces) }
 }
 
@@ -41,19 +105,54 @@ pub fn Changes.unmarked_text(self, at: Size) -> List<u8> {
 // The draft that results, where `accepted` has a decision for each change, in order.
 pub fn Changes.applied(self, accepted: [Bool]) -> List<u8> {
   require accepted.size == @count()
+  claim @gives(accepted, result)
 
+  // With every decision the same, it's one of the drafts.
+  claim if every is_accepted in accepted { is_accepted } { result == @file_without(:deleted) }
+  claim if every is_accepted in accepted { not is_accepted } { result == @file_without(:inserted) }
+
+  spec decisions = accepted[accepted.size - @groups.size..]
   var out = List<u8>(), done: Size = 0
   if @bom is some(change) and (change == :kept or change != dropped(accepted[0])) {
     out.extend(bom_bytes)
   }
 
+  spec opening = out
   for at, group in @groups {
+    invariant done == group_start(@groups, at)
+    invariant out == opening + text_of(chosen(@pieces[..done], decisions))
+
+    proof takes_group(@pieces, @groups, decisions, at, group.next)
     add_without(edit out, @pieces[done..group.next], dropped(accepted[@number(at) - 1]))
     done = group.next
   }
 
-  for piece in @pieces[done..] { out.extend(piece.text) }
+  add_without(edit out, @pieces[done..], :deleted)  // No mark is left.
+  proof takes_group(@pieces, @groups, decisions, @groups.size, @pieces.size)
+  proof words_stay_apart(@pieces, decisions)
+  proof takes_all(@pieces, decisions, true)
+  proof takes_all(@pieces, decisions, false)
   out
+}
+
+// `draft` is the chosen pieces and nothing else, and their words are still its words.
+pub spec fn Changes.gives(self, accepted: [Bool], draft: [u8]) -> Bool {
+  require accepted.size >= @groups.size
+
+  left = chosen(@pieces, accepted[accepted.size - @groups.size..])
+  skipped: Change = if accepted.first() == true { :deleted } else { :inserted }
+  draft == @bom_without(skipped) + text_of(left)
+    and words_of(text_of(left)) == left.flat_map(piece => words_of(piece.text))
+}
+
+spec fn text_of(pieces: [Piece]) -> [u8] { pieces.flat_map(piece => piece.text) }
+
+pub spec fn Changes.bom_without(self, skipped: Change) -> [u8] {
+  if @bom is none or @bom == skipped { [] } else { [0xef, 0xbb, 0xbf] }
+}
+
+pub spec fn Changes.file_without(self, skipped: Change) -> [u8] {
+  @bom_without(skipped) + text_without(@pieces, skipped)
 }
 
 // Which of a change's marks are left out.
@@ -62,15 +161,22 @@ fn dropped(is_accepted: Bool) -> Change {
 }
 
 fn add_without(edit out: List<u8>, pieces: [Piece], skipped: Change) {
+  claim out == old out + text_without(pieces, skipped)
+
   for piece in pieces {
     if piece.change != skipped { out.extend(piece.text) }
   }
 }
 
 fn groups_of(pieces: [Piece]) -> List<Group> {
+  claim are_groups(result, pieces)
+
   var groups = List<Group>()
   var unmarked_words = words_between_changes  // Since the last mark. The first one starts a change.
   for at, piece in pieces {
+    invariant unmarked_words == words_since_mark(pieces[..at])
+    invariant are_groups(groups, pieces[..at])
+
     if piece.change == :kept {
       unmarked_words += word_count(piece.text)
       continue

@@ -7,11 +7,11 @@ import io
 import system
 import ./alignment { Alignment }
 import ./bom { bom_change, file_body, markup_body, with_boms, without_bom }
-import ./changes { Changes }
+import ./changes { Changes, change_count }
 import ./comparison { Counts, compare }
 import ./confirm { Verdict, confirm }
 import ./draft { Draft }
-import ./edits { Marking }
+import ./edits { Marking, text_without }
 import ./listing { listed }
 import ./markup { marked_up, marked_words, read_back, reads_back }
 import ./numbers { Numbers }
@@ -38,9 +38,23 @@ fn Options.wants_markup(self) -> Bool { not @list and @accept is none and @rejec
 // Says for each change whether --accept or --reject takes it. It's none if a number is past the
 // last.
 fn Options.accepted(self, count: Size) -> List<Bool>? {
+  claim (result is none) == @goes_past(count)
+  claim if result is some(accepted) {
+    accepted.size == count and every at in 0..count { accepted[at] == @accepts(at + 1) }
+  }
+
   numbers = @accept else @reject else panic("one of them was given")
   named = try numbers.named(count)
   if @accept is not none { named } else { named.map(is_rejected => not is_rejected) }
+}
+
+spec fn Options.accepts(self, number: Int) -> Bool {
+  if @accept is some(numbers) { return numbers.has(number) }
+  not (@reject is some(numbers) and numbers.has(number))
+}
+
+spec fn Options.goes_past(self, count: Int) -> Bool {
+  (@accept else @reject) is some(numbers) and numbers.goes_past(count)
 }
 
 const exit_counts_differ = 1
@@ -108,6 +122,29 @@ spec fn marks_fewest(markup: [u8], before: [u8], after: [u8]) -> Bool {
   }
 }
 
+// The changes lead from the first file to the second, as exactly as the markup does.
+spec fn are_between(changes: Changes, first: [u8], second: [u8], words_only: Bool) -> Bool {
+  changes.file_without(:deleted) == second
+    and text_without(changes.pieces, :deleted) == file_body(second)
+    and words_of(text_without(changes.pieces, :inserted)) == words_of(file_body(first))
+    and if words_only {
+      changes.marked_bom() is none
+    } else {
+      changes.file_without(:inserted) == first
+    }
+}
+
+// Every number is that of a change, and each change is taken or undone whole, as the numbers say.
+spec fn is_as_picked(draft: [u8], changes: Changes, accepted: [Bool], options: Options) -> Bool {
+  count = Int(changes.bom is some(:deleted | :inserted)) + change_count(changes.pieces)
+  not options.goes_past(count)
+    and accepted.size == count
+    and (every at in 0..count { accepted[at] == options.accepts(at + 1) })
+    and changes.gives(accepted, draft)
+    and (accepted.has(false) or draft == changes.file_without(:deleted))
+    and (accepted.has(true) or draft == changes.file_without(:inserted))
+}
+
 fn main() -> u8 {
   // The markup shows the two files that were named, in that order, with the fewest edits. A
   // leading byte-order mark reads back too, but stands apart from the words.
@@ -122,6 +159,27 @@ fn main() -> u8 {
               reads_back(markup, first, second, options.words_only)
                 and shows(body, file_body(first), file_body(second), options.words_only)
                 and marks_fewest(body, file_body(first), file_body(second))
+            } else {
+              every Changes.of(_, _) returned changes {
+                are_between(changes, first, second, options.words_only)
+              }
+            }
+        }
+      }
+    }
+  }
+
+  // The other options go by the same comparison that the markup would show.
+  claim before io.write_stdout(output) {
+    any cli.read<Options>(_, _, _, _, _) returned options {
+      options.wants_markup() or any compare(_, _, marking) returned found {
+        any Changes.of(_, _) returned changes {
+          (marking == :words_only) == options.words_only
+            and changes.pieces == found.pieces
+            and if not options.list {
+              any Options.accepted(_, _) returned picks {
+                picks is some(accepted) and is_as_picked(output, changes, accepted, options)
+              }
             }
         }
       }
@@ -131,8 +189,16 @@ fn main() -> u8 {
   // One name is one draft, even if reading it again would give other bytes, as a pipe does.
   claim before io.write_stdout(markup) {
     any cli.read<Options>(_, _, _, _, _) returned options {
-      if options.wants_markup() and names_one_draft(options) {
-        every io.read(_, _) returned text { reads_back(markup, text, text, options.words_only) }
+      if names_one_draft(options) {
+        every io.read(_, _) returned text {
+          if options.wants_markup() {
+            reads_back(markup, text, text, options.words_only)
+          } else {
+            every Changes.of(_, _) returned changes {
+              are_between(changes, text, text, options.words_only)
+            }
+          }
+        }
       }
     }
   }
@@ -149,7 +215,18 @@ fn main() -> u8 {
     cli.read<Options> failed _
       or io.read failed _
       or any io.read(_, _) returned text { text.has(0) }
-      or Options.accepted returned none
+      or any cli.read<Options>(_, _, _, _, _) returned options {
+        any Changes.of(_, _) returned changes { options.goes_past(changes.count()) }
+      }
+  }
+
+  // Such a number gets a refusal too.
+  claim every cli.read<Options>(_, _, _, _, _) returned options {
+    every Changes.of(_, _) returned changes {
+      if options.goes_past(changes.count()) {
+        result == 2 and io.write_stdout never called and Stderr.write never called
+      }
+    }
   }
 
   // Nothing else goes to standard output, apart from what std/cli prints for --help.
@@ -167,6 +244,13 @@ fn main() -> u8 {
             and marked_words(body, :inserted) == counts.inserted
         }
       }
+    }
+  }
+
+  // Whatever is printed, the drafts and the counts are those of the whole comparison.
+  claim before confirm(first, second, counts) {
+    any compare(old_draft, new_draft, _) returned found {
+      first.text == old_draft.text and second.text == new_draft.text and counts == found.counts
     }
   }
 

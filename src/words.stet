@@ -9,8 +9,12 @@ pub fn is_blank(text: [u8]) -> Bool {
 }
 
 pub fn word_count(text: [u8]) -> Size {
+  claim result == words_of(text).size
+
   var count: Size = 0
   for at, byte in text {
+    invariant count == words_of(text[..at]).size
+
     if not is_spacing(byte) and (at == 0 or is_spacing(text[at - 1])) { count += 1 }
   }
 

@@ -51,7 +51,7 @@ spec fn are_groups(groups: [Group], pieces: [Piece]) -> Bool {
 }
 
 // Where the group before this one ends.
-spec fn group_start(groups: [Group], k: Int) -> Int {
+pub spec fn group_start(groups: [Group], k: Int) -> Int {
   if k == 0 { 0 } else { groups[k - 1].next }
 }
 

@@ -12,7 +12,7 @@ import ./comparison { Counts, compare }
 import ./confirm { Verdict, confirm }
 import ./draft { Draft }
 import ./edits { Marking, text_without }
-import ./listing { listed }
+import ./listing { hides_nothing, listed }
 import ./markup { marked_up, marked_words, read_back, reads_back }
 import ./numbers { Numbers }
 import ./words { words_of }
@@ -176,7 +176,9 @@ fn main() -> u8 {
         any Changes.of(_, _) returned changes {
           (marking == :words_only) == options.words_only
             and changes.pieces == found.pieces
-            and if not options.list {
+            and if options.list {
+              hides_nothing(output, changes)
+            } else {
               any Options.accepted(_, _) returned picks {
                 picks is some(accepted) and is_as_picked(output, changes, accepted, options)
               }

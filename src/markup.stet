@@ -1,5 +1,5 @@
 // Writes edits as text: `The [-tenant-]{+landlord+} pays`.
-part proofs/markup
+part proofs/markup, proofs/one_line
 
 import ./edits { Change, Piece, text_without, words_in }
 import ./words { is_spacing, padding_adds_no_words, words_join, words_of }
@@ -85,11 +85,77 @@ pub fn marked_up(pieces: [Piece]) -> List<u8> {
   out
 }
 
+// A mark in the list of changes, with the digits that its line starts with.
+pub spec data ListedMark { number: [u8], change: Change, text: [u8] }
+
+// What a reader of the list has found so far, and where they are.
+pub spec data ListReading {
+  lines: Int = 0,
+  marks: [ListedMark] = [],
+  number: [u8] = [],
+  is_in_number: Bool = true,
+  inside: Change = :kept,
+  text: [u8] = [],     // Of the mark that's open.
+  previous: u8 = ' ',  // The byte before, if a mark could start or end with it.
+  is_escaped: Bool = false,
+}
+
+// How to read the list, a byte at a time. A mark is only found if it's all on one line.
+pub spec fn read_list(list: [u8]) -> ListReading {
+  byte = list.last() else return ListReading {}
+  read_list(list[..list.size - 1]).after(byte)
+}
+
+spec fn ListReading.after(self, byte: u8) -> ListReading {
+  if byte == '\n' { return ListReading { lines: @lines + 1, marks: @marks } }
+  if @is_in_number and '0' <= byte <= '9' {
+    return ListReading { ..self, number: @number + [byte] }
+  }
+
+  next = ListReading { ..self, is_in_number: false, previous: ' ', is_escaped: false }
+  if @is_escaped {
+    return ListReading { ..next, text: @text + [unescaped(byte)] }
+  }
+
+  if byte == '\\' { return ListReading { ..next, is_escaped: true } }
+
+  inside = after_mark(@inside, @previous, byte)
+    else return ListReading { ..next, text: @text + [byte], previous: byte }
+
+  mark = ListedMark { number: @number, change: @inside, text: @text[..max(@text.size - 1, 0)] }
+  ListReading {
+    ..next,
+    inside,
+    text: [],
+    marks: @marks + if inside == :kept { [mark] } else { [] },
+  }
+}
+
+spec fn unescaped(byte: u8) -> u8 {
+  match byte {
+    'n' => 10
+    'r' => 13
+    't' => 9
+    'v' => 11
+    'f' => 12
+    else => byte
+  }
+}
+
 // Writes a piece as `marked_up` does, but with no line break. Unmarked white space becomes one
 // space, even if it began in an earlier piece, and marked white space is spelled out.
 pub fn add_on_one_line(edit out: List<u8>, piece: Piece) {
+  spec start = read_list(old out)
+  proved require is_in_line(out, :kept)
+  claim is_in_line(out, :kept)
+  claim read_list(out)
+    .has_found(start.lines, start.number, start.marks + as_listed(piece, start.number))
+
   around = marks(piece.change) else {
     for byte in piece.text {
+      invariant is_in_line(out, :kept)
+      invariant read_list(out).has_found(start.lines, start.number, start.marks)
+
       if not is_spacing(byte) {
         add_escaped(edit out, [byte])
       } else if out.last() != ' ' {
@@ -100,8 +166,13 @@ pub fn add_on_one_line(edit out: List<u8>, piece: Piece) {
     return
   }
 
+  proof reads_pair(out, around.open)
   out.extend(around.open)
-  for byte in piece.text {
+  for at, byte in piece.text {
+    invariant is_in_line(out, piece.change) and read_list(out).text == piece.text[..at]
+    invariant read_list(out).has_found(start.lines, start.number, start.marks)
+
+    proof reads_pair(out, ['\\', escape_letter(byte) else byte])
     if escape_letter(byte) is some(letter) {
       out.extend(['\\', letter])
     } else {
@@ -109,6 +180,7 @@ pub fn add_on_one_line(edit out: List<u8>, piece: Piece) {
     }
   }
 
+  proof reads_pair(out, around.close)
   out.extend(around.close)
 }
 

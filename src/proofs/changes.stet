@@ -1,7 +1,7 @@
 // Why a change is taken whole, and why no choice of changes runs two words together.
 part of changes
 
-proof fn count_grows(pieces: [Piece], earlier: Int, later: Int) {
+pub proof fn count_grows(pieces: [Piece], earlier: Int, later: Int) {
   require 0 <= earlier <= later <= pieces.size
   decreases later
   claim change_count(pieces[..earlier]) <= change_count(pieces[..later])

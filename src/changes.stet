@@ -175,6 +175,8 @@ fn groups_of(pieces: [Piece]) -> List<Group> {
   var unmarked_words = words_between_changes  // Since the last mark. The first one starts a change.
   for at, piece in pieces {
     invariant unmarked_words == words_since_mark(pieces[..at])
+
+    // The groups are right for the pieces so far, though the last one may still grow.
     invariant are_groups(groups, pieces[..at])
 
     if piece.change == :kept {

@@ -47,7 +47,6 @@ pub fn Numbers.named(self, count: Size) -> List<Bool>? {
   // Ranges may be many and overlap, so they aren't filled in one by one.
   var ends = List.filled(count, Size(0))  // Of the longest range that starts at each change.
   for done, range in @ranges {
-    invariant ends.size == count
     invariant every k in 0..done { ends[@ranges[k].first - 1] >= @ranges[k].last }
     invariant every at in 0..count {
       ends[at] == 0

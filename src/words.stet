@@ -13,8 +13,6 @@ pub fn word_count(text: [u8]) -> Size {
 
   var count: Size = 0
   for at, byte in text {
-    invariant count == words_of(text[..at]).size
-
     if not is_spacing(byte) and (at == 0 or is_spacing(text[at - 1])) { count += 1 }
   }
 

@@ -21,8 +21,6 @@ pub spec fn as_listed(piece: Piece, number: [u8]) -> [ListedMark] {
 
 proof fn reads_pair(list: [u8], pair: [u8; 2]) {
   claim read_list(list + pair) == read_list(list).after(pair[0]).after(pair[1])
-
-  prove read_list(list + [pair[0]]) == read_list(list).after(pair[0])
 }
 
 pub proof fn reads_digits(list: [u8], digits: [u8]) {

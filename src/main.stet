@@ -26,14 +26,23 @@ data Options {
   accept: Numbers?,  // print the draft with only these changes made, such as 7,2-4
   reject: Numbers?,  // print the draft with all changes made but these
 }
-  where Int(list) + Int(accept is not none) + Int(reject is not none) <= 1,
-    "give just one of --list, --accept and --reject"
 
 Options is cli.Cli {
   before as "BEFORE", after as "AFTER", accept as "--accept NUMBERS", reject as "--reject NUMBERS"
 }
 
-fn Options.wants_markup(self) -> Bool { not @list and @accept is none and @reject is none }
+// How many options ask for something in place of the markup. There may only be one. With that rule
+// in a `where`, stet couldn't tell that only the two operands are read.
+fn Options.request_count(self) -> Int {
+  Int(@list) + Int(@accept is not none) + Int(@reject is not none)
+}
+
+spec fn Options.wants_markup(self) -> Bool { not @list and @accept is none and @reject is none }
+
+spec fn Options.are_combined(self) -> Bool {
+  (@list and not (@accept is none and @reject is none))
+    or (@accept is not none and @reject is not none)
+}
 
 // Says for each change whether --accept or --reject takes it. It's none if a number is past the
 // last.
@@ -212,22 +221,23 @@ fn main() -> u8 {
     }
   }
 
-  // Drafts that can be read are refused for nothing else, unless a number is past the last change.
+  // Drafts that can be read are refused for nothing else, unless options are combined or a number
+  // is past the last change.
   claim if result == 2 {
     cli.read<Options> failed _
       or io.read failed _
       or any io.read(_, _) returned text { text.has(0) }
       or any cli.read<Options>(_, _, _, _, _) returned options {
-        any Changes.of(_, _) returned changes { options.goes_past(changes.count()) }
+        options.are_combined()
+          or any Changes.of(_, _) returned changes { options.goes_past(changes.count()) }
       }
   }
 
-  // Such a number gets a refusal too.
+  // Those always get a refusal.
   claim every cli.read<Options>(_, _, _, _, _) returned options {
-    every Changes.of(_, _) returned changes {
-      if options.goes_past(changes.count()) {
-        result == 2 and io.write_stdout never called and Stderr.write never called
-      }
+    if options.are_combined()
+        or any Changes.of(_, _) returned changes { options.goes_past(changes.count()) } {
+      result == 2 and io.write_stdout never called and Stderr.write never called
     }
   }
 
@@ -271,6 +281,10 @@ fn main() -> u8 {
   }
 
   options = cli.read<Options>("drafts", reject_repeats: true) catch e { return cli.report(e) }
+  if options.request_count() > 1 {
+    return io.report(exit_refused, "drafts: give just one of --list, --accept and --reject")
+  }
+
   (before_text, after_text) = read_drafts(options) catch e {
     return io.report(exit_refused, "drafts: {e}")
   }
@@ -279,7 +293,7 @@ fn main() -> u8 {
   after = Draft.split(without_bom(after_text))
   marking: Marking = if options.words_only { :words_only } else { :all_changes }
   found = compare(before, after, marking)
-  output = if options.wants_markup() {
+  output = if options.request_count() == 0 {
     markup = with_boms(marked_up(found.pieces), before_text, after_text, marking)
 
     spec body = markup_body(markup, options.words_only)

@@ -37,37 +37,6 @@ spec fn words_since_mark(pieces: [Piece]) -> Int {
   words_since_mark(pieces[..pieces.size - 1]) + words_of(last.text).size
 }
 
-// Each mark is in the group that has its number, and in no other.
-spec fn are_groups(groups: [Group], pieces: [Piece]) -> Bool {
-  groups.size == change_count(pieces)
-    and (every k in 0..groups.size {
-      group_start(groups, k) <= groups[k].first < groups[k].next <= pieces.size
-        and change_count(pieces[..groups[k].first]) == k
-        and change_count(pieces[..groups[k].first + 1]) == k + 1
-        and change_count(pieces[..groups[k].next]) == k + 1
-        and is_unmarked(pieces, group_start(groups, k), groups[k].first)
-    })
-    and is_unmarked(pieces, group_start(groups, groups.size), pieces.size)
-}
-
-// Where the group before this one ends.
-pub spec fn group_start(groups: [Group], k: Int) -> Int {
-  if k == 0 { 0 } else { groups[k - 1].next }
-}
-
-spec fn is_unmarked(pieces: [Piece], first: Int, next: Int) -> Bool {
-  every i in first..next { pieces[i].change == :kept }
-}
-
-// In one draft's text, no piece's word runs into another's.
-pub spec fn keeps_words_apart(pieces: [Piece], skipped: Change) -> Bool {
-  words_of(text_without(pieces, skipped)).size == words_left(pieces, skipped)
-}
-
-spec fn words_left(pieces: [Piece], skipped: Change) -> Int {
-  words_in(pieces, :kept) + words_in(pieces, if skipped == :deleted { :inserted } else { :deleted })
-}
-
 // The pieces that are left: all that's unmarked, what an accepted change inserts, and what a
 // rejected one deletes.
 pub spec fn chosen(pieces: [Piece], accepted: [Bool]) -> [Piece] {

@@ -37,8 +37,8 @@ pub fn listed(changes: Changes, before: Draft, after: Draft) -> List<u8> {
     out.push('\n')
   }
 
-  old_lines = start_lines(changes, before, :deleted)
-  new_lines = start_lines(changes, after, :inserted)
+  old_lines = line_numbers(changes, before, :deleted)
+  new_lines = line_numbers(changes, after, :inserted)
   for at, group in changes.groups {
     invariant read_list(out) == ListReading {
       lines: bom_count + at,
@@ -90,7 +90,7 @@ fn start_line(edit out: List<u8>, number: Int, heading: Str) {
 // For each group, the line of the draft's first word at or after its start, or else of its last
 // word. `own` is how this draft's changed words are marked. It goes by words and not by bytes,
 // since with --words-only the pieces don't have the first draft's spacing.
-fn start_lines(changes: Changes, draft: Draft, own: Change) -> List<Size> {
+fn line_numbers(changes: Changes, draft: Draft, own: Change) -> List<Size> {
   var lines = List<Size>()
   var done: Size = 0, words_done: Size = 0  // How many pieces were passed, and words in them.
   var offset: Size = 0, line: Size = 1      // The last word that was looked up.

@@ -32,10 +32,39 @@ whole sentences or phrases.
 - If the two names are spelled the same, they're one draft, which is read once, so it may be a pipe.
   One pipe under two different names isn't noticed, and the second draft is then empty.
 - It exits with 0 whether or not the drafts differ, 1 if the two methods' counts do, 2 for a wrong
-  command line or a draft that can't be read or is refused, and 3 if any of the marked-up text or the
-  last line was lost. A panic or a lack of memory ends it with 101 or 102.
+  command line, a number past the last change, or a draft that can't be read or is refused, and 3 if
+  any of the output or the last line was lost. A panic or a lack of memory ends it with 101 or 102.
 
-Memory grows with the drafts' length, and time mostly with the square of the changed words.
+## Deciding on each change
+`--list` numbers the changes. `--reject NUMBERS` then prints the draft with those undone and the rest
+made, and `--accept NUMBERS` with just those made. Give only one of the three.
+
+    $ tmp/main --list first.txt second.txt
+    1. line 1 (was 1): {+The bird flew. +}The dog ran. It was
+    2. line 1 (was 1): The dog ran. It was [-late.-]{+early.+}
+    1 word deleted, 4 inserted. The old comparer agrees.
+    $ tmp/main --reject 2 first.txt second.txt > third.txt
+    1 word deleted, 4 inserted. The old comparer agrees.
+    $ cat third.txt
+    The bird flew. The dog ran. It was late.
+
+- Marks with fewer than three unmarked words between them are one change, even if they're only
+  spacing. A marked leading byte-order mark is change 1, by itself.
+- `line` is in the second draft and `was` in the first. Each is that of the draft's first word at or
+  after the change's start, or else of its last word, or else 1. Lines end at LF, CR LF or CR.
+- An excerpt has up to five unmarked words on each side, with one space for each run of white space.
+  Inside a mark, white space other than a space is written `\n`, `\r`, `\t`, `\v` or `\f`.
+- NUMBERS is numbers and ranges joined by commas, such as `7,2-4`, in any order. If one is past the
+  last change, you're only told how many there are.
+- The result is plain text. With `--words-only`, its unmarked spacing and its leading byte-order mark
+  are the second draft's. That option changes the numbering, so give it to both commands or neither.
+- No draft is altered. Send the result to a new file, since the shell would empty a draft before it's
+  read.
+- The last line is always about the whole comparison.
+
+## Time and memory
+Memory grows with the drafts' length, and time mostly with the square of the changed words. Both are
+about the same with `--list`, `--accept` or `--reject`, even for a million changes.
 
 | Words in each draft | Changed words | Time | Memory |
 |-:|-:|-:|-:|
@@ -46,19 +75,29 @@ Memory grows with the drafts' length, and time mostly with the square of the cha
 | 10,000,000 | 25,000 | 6 s | 1.3 GB |
 
 ## What's proved
-If a draft that's read has a NUL byte, the exit code is 2, with no marked-up text and no counts. Drafts
-that can be read are refused for nothing else.
+If a draft that's read has a NUL byte, the exit code is 2, with no output and no counts. So it is if
+two of `--list`, `--accept` and `--reject` are combined, or a number is past the last change. Once the
+command line has been parsed, drafts that can be read are refused for nothing else.
 
 The rest hold for drafts of any length and with any other bytes, in every comparison that finishes.
-- The text that's printed reads back as the two files that were named, byte for byte. With
+- The marked-up text reads back as the two files that were named, byte for byte. With
   `--words-only`, the second is still exact, and the first has the same words in the same order.
   Nothing else goes to standard output. A name that's given twice is the same draft on both sides.
-- A leading byte-order mark is printed as described above, and never changes the counts. Throughout
+- A leading byte-order mark is marked up as described above, and never changes the counts. Throughout
   this list, the words and edits are those that follow it.
 - The printed edits are the fewest possible: no other way to line up the words deletes or inserts
   fewer, even when the last line says "Not confirmed". The search for them always ends.
 - The printed marks hold exactly as many words as are counted, and no edit starts or ends inside a
   word. Moving edits for readability keeps the same words in the same order, so it adds none.
+- The list has one line for each change of the same comparison, with marks grouped as described
+  above. Every mark reads back from it once, in order and byte for byte, on a line that starts with its
+  change's number, and it has no other marks. A marked byte-order mark counts as change 1, but what
+  its line says is only tested.
+- `--accept` and `--reject` go by those same numbers. The result is the unmarked text, what each
+  accepted change inserts and what each rejected one deletes, and no word of them is lost, split or run
+  into another. Reading NUMBERS from the command line is only tested.
+- Accepting every change gives the second file, byte for byte. Rejecting every change gives the first,
+  or with `--words-only` its words, after the second's leading byte-order mark, if any.
 - The verdict is "agrees" exactly when the old comparer ran on these drafts' words and gave both
   counts. It's "too long" exactly when the table would be over 64 MiB, and then the table is never
   built.
@@ -82,6 +121,10 @@ counts are checked against the old table.
 - That a leading byte-order mark moves no edit, on drawn drafts.
 - Finding where sentences end, on drawn English text with quotes, abbreviations, footnotes and lists.
 - That `--words-only` leaves no mark that's only white space.
+- The list's line numbers and the unmarked words in its excerpts. The whole list, and the drafts that
+  result, are compared with a model in test/changes.py, on drawn drafts and on 100,000 changes.
+- Refusing malformed NUMBERS or a repeated `--accept` or `--reject`, and saying how many changes there
+  are.
 - The C module, reading the files, printing, the wording and numbers of the last line, which file a
   refusal names, and the other exit codes.
 - That moving the edits ends, and that the whole run finishes without a panic, and its time and memory,

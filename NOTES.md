@@ -1,10 +1,7 @@
 # Notes
 
 ## Open questions about the spec
-- A word may begin with the bytes of a byte-order mark, as where two files were joined. If my choice of
-  changes puts that word at the very start of a result that has no leading byte-order mark, a later
-  comparison takes those bytes for one. Should something be put in front to prevent that? For now
-  nothing is, since all that's unmarked has to stay as it is. No byte is lost.
+None.
 
 ## Rules that must always hold
 1. Applying the edits to my first draft gives my second, byte for byte.
@@ -49,6 +46,8 @@
   marked that the other copy wouldn't need.
 - With `--words-only`, an insertion's leading white space is left outside its mark where the first
   draft's words would otherwise run together.
+- If my choice of changes starts the result with a word that begins with a byte-order mark's bytes,
+  nothing is put in front of it, though a later comparison takes those bytes for a byte-order mark.
 - In a replacement, the deletion is printed first.
 - If the counts differ, the marked-up text, the list or the resulting draft is still printed. If the old
   table can't be allocated, the counts are "Not confirmed", and the exit code is 0.

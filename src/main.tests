@@ -275,7 +275,7 @@ test "a marked byte-order mark is decided by itself" with scenarios {
     ("--reject 2", "a", "BOMb", "BOMa"),
     ("--reject 1", "BOMa", "BOMb", "BOMa"),
     ("--words-only --reject 1", "a", "BOMb", "BOMa"),
-    // These bytes were part of a word. NOTES.md has an open question about that.
+    // These bytes were part of a word, and nothing is put in front of them.
     ("--words-only --reject 1", "BOMBOMa", "b", "BOMa"),
   )
   check_spelled(flags, before, after, result, "1 word deleted, 1")

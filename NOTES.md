@@ -1,7 +1,9 @@
 # Notes
 
 ## Open questions about the spec
-None.
+- May `--output` name one of the two drafts? The ticket says that FILE is replaced if it's there, but
+  rule 12 says that no draft's file is altered. For now the rule wins: the run is refused with exit
+  code 2, even if FILE is the draft by another spelling, a symbolic link or a hard link.
 
 ## Rules that must always hold
 1. Applying the edits to my first draft gives my second, byte for byte.
@@ -21,6 +23,9 @@ None.
     undone whole, and no word is lost, split or run into another.
 11. The list hides nothing: every mark of the comparison is in exactly one of its lines.
 12. No draft's file is altered.
+13. What `--output` saves is, byte for byte, what the same command would print without it.
+14. Its FILE has either all that it had before or the whole new result, never part of one.
+15. A run that's refused, with exit code 2, leaves FILE as it was, and doesn't create it.
 
 ## Other rules
 - A word is a run of bytes between ASCII white space. Case and punctuation are part of it. Nothing is
@@ -56,4 +61,13 @@ None.
   that's past the last change is only found once they've been compared.
 - That refusal says "there is 1 change", "there are 0 changes" or "there are 1,200 changes". The
   numbers in the list have no commas.
+- FILE is only looked at once there's a result, so any other refusal comes before a word about it.
+- FILE may be `-`, but a name that looks like an option has to be written `--output=-x` or `./-x`.
+- A FILE that's replaced keeps its permissions. If it's a symbolic link, the file that it leads to is
+  saved. Other hard links to it keep the old text.
+- A FILE that can't be replaced whole can't be written, and exits with 3: a read-only file, one in a
+  read-only folder, a pipe, or a device or stream such as /dev/stdout. /dev/null is allowed.
+- FILE is saved before the counts are checked and printed, so it has the new result if they differ or
+  are lost. It may also have it after exit code 3 if the disk fails just after it was put in place.
+- A run that's killed while it saves may leave a hidden file beside FILE, which the next save removes.
 - The search counts in 32 bits, so a draft of over four billion words ends in a panic.

@@ -1,7 +1,7 @@
-// drafts [--words-only] [--list | --accept NUMBERS | --reject NUMBERS] BEFORE AFTER
+// drafts [--words-only] [--list | --accept NUMBERS | --reject NUMBERS] [--output FILE] BEFORE AFTER
 //
-// Prints the marked-up text on standard output, or else what the option asks for. The counts go to
-// standard error.
+// Prints the marked-up text on standard output, or else what the option asks for. With --output,
+// that's saved in FILE instead. The counts go to standard error.
 import cli
 import io
 import system
@@ -19,16 +19,22 @@ import ./words { words_of }
 
 // Compares two drafts word by word, and marks what was [-deleted-] and {+inserted+}.
 data Options {
-  before: cli.File,  // the first draft
-  after: cli.File,   // the second draft
-  words_only: Bool,  // don't mark changes of spacing, such as rewrapped lines
-  list: Bool,        // list the changes by number
-  accept: Numbers?,  // print the draft with only these changes made, such as 7,2-4
-  reject: Numbers?,  // print the draft with all changes made but these
+  before: cli.File,      // the first draft
+  after: cli.File,       // the second draft
+  words_only: Bool,      // don't mark changes of spacing, such as rewrapped lines
+  list: Bool,            // list the changes by number
+  accept: Numbers?,      // print the draft with only these changes made, such as 7,2-4
+  reject: Numbers?,      // print the draft with all changes made but these
+  output: cli.Setting?,  // save the result in this file instead of printing it
 }
 
+// FILE isn't a cli.File, since that would refuse the name `-`.
 Options is cli.Cli {
-  before as "BEFORE", after as "AFTER", accept as "--accept NUMBERS", reject as "--reject NUMBERS"
+  before as "BEFORE",
+  after as "AFTER",
+  accept as "--accept NUMBERS",
+  reject as "--reject NUMBERS",
+  output as "--output FILE"
 }
 
 // How many options ask for something in place of the markup. There may only be one. With that rule
@@ -36,6 +42,8 @@ Options is cli.Cli {
 fn Options.request_count(self) -> Int {
   Int(@list) + Int(@accept is not none) + Int(@reject is not none)
 }
+
+fn Options.has_empty_output_name(self) -> Bool { @output is some(file) and file.text().is_empty() }
 
 spec fn Options.wants_markup(self) -> Bool { not @list and @accept is none and @reject is none }
 
@@ -98,6 +106,29 @@ PastLastChange is Shown {
     how_many = "there {verb} {@count.with_noun("change")}"
     "a number is past the last change: {system.unquoted_line(how_many)}"
   }
+}
+
+data OutputIsDraft { name: Text }
+
+OutputIsDraft is Shown {
+  fn text(self) -> LogLine {
+    "{@name}: it's one of the drafts, so give --output another file"
+  }
+}
+
+// io.save would write straight to a name such as /dev/fd/3, and could leave part of a result there.
+// io.save_with refuses whatever it can't replace whole.
+fn save_whole(path: Path, output: [u8]) { io.save_with(path, add => add(output)) }
+
+// Prints the output, or saves it if --output was given.
+fn deliver(output: [u8], options: Options) {
+  file = options.output else return io.write_stdout(output)
+  path: Path = "{file.setting()}"
+  if io.is_same_file(path, options.before.path()) or io.is_same_file(path, options.after.path()) {
+    fail OutputIsDraft { name: path.display() }
+  }
+
+  save_whole(path, output)
 }
 
 fn describe(counts: Counts) -> Text {
@@ -285,6 +316,10 @@ fn main() -> u8 {
     return io.report(exit_refused, "drafts: give just one of --list, --accept and --reject")
   }
 
+  if options.has_empty_output_name() {
+    return io.report(exit_refused, "drafts: --output needs a file's name, and this one is empty")
+  }
+
   (before_text, after_text) = read_drafts(options) catch e {
     return io.report(exit_refused, "drafts: {e}")
   }
@@ -313,8 +348,13 @@ fn main() -> u8 {
     }
   }
 
-  io.write_stdout(output) catch e {
-    return io.report(exit_output_lost, "drafts: the output is incomplete: {e}")
+  deliver(output, options) catch e {
+    return match e {
+      OutputIsDraft(_) => io.report(exit_refused, "drafts: {e}")
+      io.Error(_) if options.output is none =>
+        io.report(exit_output_lost, "drafts: the output is incomplete: {e}")
+      io.Error(_) => io.report(exit_output_lost, "drafts: can't save the result: {e}")
+    }
   }
 
   verdict = confirm(before, after, found.counts)

@@ -1,5 +1,5 @@
 // These tests run the real main, with the real C module, on a simulated machine.
-import server/scenarios { CommandResult, run_command, start_command, write_file }
+import server/scenarios { CommandResult, read_file, run_command, start_command, write_file }
 import ./old_comparer { ChangedWords, OldComparer }
 import ./samples { Fragment, joined }
 
@@ -335,5 +335,133 @@ test "the other refusals and exit codes are the same with any of them" with scen
     process = start_command("{flags} first second")
     process.close_output()
     expect process.wait_for_exit(1m) == 3
+  })
+}
+
+const first_dog = "The dog ran. It was late.\n"
+const second_dog = "The bird flew. The dog ran. It was early.\n"
+const third_dog = "The bird flew. The dog ran. It was late.\n"
+const dog_counts = "1 word deleted, 4 inserted. The old comparer agrees.\n"
+const earlier_result = "An earlier result, which is longer than the one that replaces it.\n"
+
+test "--output saves the result, and a mistyped number doesn't lose it" with scenarios {
+  with_drafts(first_dog, second_dog, () => {
+    expect run_command("--reject 2 --output third first second")
+      == CommandResult { stderr: dog_counts }
+    expect read_file("third") == third_dog
+    expect run_command("--reject 3 --output third first second") == CommandResult {
+      exit_code: 2,
+      stderr: "drafts: a number is past the last change: there are 2 changes\n",
+    }
+
+    expect read_file("third") == third_dog
+  })
+}
+
+test "it saves what would have been printed, with the same counts and exit code" (
+  xs: List<Fragment>,
+  ys: List<Fragment>,
+  boms: (Bool, Bool),
+  words_only: Bool,
+) with scenarios {
+  flag = if words_only { "--words-only" } else { "" }
+  with_drafts(drawn_file(boms.0, xs), drawn_file(boms.1, ys), () => {
+    for request in ["", "--list", "--accept 1", "--reject 2"] {
+      write_file("third", earlier_result)
+      printed = run_command("{flag} {request} first second")
+      saved = run_command("{flag} {request} --output third first second")
+      expect saved == CommandResult { ..printed, stdout: "" }
+      expect read_file("third")
+        == if printed.exit_code == 2 { earlier_result } else { printed.stdout }
+    }
+  })
+}
+
+test "an empty result gives an empty file" with scenarios {
+  is_there = each(false, true)
+  with_drafts("The dog\nran.\n", "The dog ran.\n", () => {
+    if is_there { write_file("changes", "An older list.\n") }
+    expect run_command("--words-only --list --output changes first second")
+      == CommandResult { stderr: "0 words deleted, 0 inserted. The old comparer agrees.\n" }
+    expect read_file("changes") == ""
+  })
+}
+
+test "- is a file's name like any other" with scenarios {
+  with_drafts(first_dog, second_dog, () => {
+    expect run_command("--reject 2 --output - first second") == CommandResult { stderr: dog_counts }
+    expect read_file("-") == third_dog
+  })
+}
+
+test "no refusal changes the file, or creates it" with scenarios {
+  is_there = each(false, true)
+  (arguments, message) = each(
+    ("first second --output", "--output needs a value"),
+    ("--output --list first second", "--output needs a value"),
+    ("--output '' first missing", "--output needs a file's name"),
+    ("--output= first second", "--output needs a file's name"),
+    ("--output third --output fourth first second", "--output was given twice"),
+    ("--output third --output third first second", "--output was given twice"),
+    ("--output third --reject 0 first second", "such as 7,2-4"),
+    ("--output third --reject 3 first second", "there are 2 changes"),
+    ("--output third --list --accept 1 first second", "give just one"),
+    ("--output third first missing", "no such file"),
+    ("--output third first binary", "NUL byte"),
+  )
+  with_drafts(first_dog, second_dog, () => {
+    write_file("binary", "\x00")
+    if is_there { write_file("third", earlier_result) }
+    had = read_file("third")
+    result = run_command(arguments)
+    expect result.exit_code == 2 and result.stdout == ""
+    expect result.stderr.contains(message) and not result.stderr.contains("deleted,")
+    expect read_file("third") == had and read_file("fourth") is none
+  })
+}
+
+test "a draft is never saved over, however it's spelled" with scenarios {
+  name = each("first", "second", "./first", "../here/second")
+  with_drafts(first_dog, second_dog, () => {
+    expect run_command("--reject 2 --output {name} first second") == CommandResult {
+      exit_code: 2,
+      stderr: "drafts: \"{name}\": it's one of the drafts, so give --output another file\n",
+    }
+
+    expect read_file("first") == first_dog and read_file("second") == second_dog
+  })
+}
+
+test "a file that can't be written exits with 3, by name and with no counts" with scenarios {
+  with_drafts(first_dog, second_dog, () => {
+    expect run_command("--output nowhere/marked first second") == CommandResult {
+      exit_code: 3,
+      stderr: "drafts: can't save the result: \"nowhere/marked\": no such file or folder\n",
+    }
+  })
+}
+
+test "the result is saved even if the counts differ" with scenarios {
+  OldComparer.compare.answer_next(ChangedWords { deleted: [], inserted: [] })
+  with_drafts("a", "b", () => {
+    expect run_command("--output third first second").exit_code == 1
+    expect read_file("third") == `[-a-]{+b+}`
+  })
+}
+
+test "or are lost" with scenarios {
+  Stderr.write.answer_next(:failed(:full))
+  with_drafts("a", "b", () => {
+    expect run_command("--output third first second").exit_code == 3
+    expect read_file("third") == `[-a-]{+b+}`
+  })
+}
+
+test "--help lists --output, and is printed even with it" with scenarios {
+  with_drafts("a", "b", () => {
+    help = run_command("--help")
+    expect help.exit_code == 0 and help.stdout.contains("--output FILE")
+    expect run_command("--output third --help first second") == help
+    expect read_file("third") is none
   })
 }

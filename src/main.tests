@@ -1,5 +1,8 @@
 // These tests run the real main, with the real C module, on a simulated machine.
-import server/scenarios { CommandResult, read_file, run_command, start_command, write_file }
+import server/scenarios {
+  CommandResult, check_all_or_nothing, check_concurrent, main_host, read_file, run_command,
+  start_command, write_file,
+}
 import ./old_comparer { ChangedWords, OldComparer }
 import ./samples { Fragment, joined }
 
@@ -463,5 +466,58 @@ test "--help lists --output, and is printed even with it" with scenarios {
     expect help.exit_code == 0 and help.stdout.contains("--output FILE")
     expect run_command("--output third --help first second") == help
     expect read_file("third") is none
+  })
+}
+
+fn not_saved(reason: Str) -> CommandResult {
+  CommandResult { exit_code: 3, stderr: "drafts: can't save the result: \"third\": {reason}\n" }
+}
+
+fn file_names() -> List<Text> { main_host().edit_disk(disk => disk.files.keys().sorted()) }
+
+test "a disk that fills up leaves the earlier file whole, and no stray one" with scenarios {
+  (is_there, free_bytes) = (each(false, true), each(0, 10, third_dog.size - 1))
+  with_drafts(first_dog, second_dog, () => {
+    if is_there { write_file("third", earlier_result) }
+    (had, names) = (read_file("third"), file_names())
+    main_host().edit_disk(disk => { disk.free_bytes = free_bytes })
+    expect run_command("--reject 2 --output third first second") == not_saved("the disk is full")
+
+    expect read_file("third") == had and file_names() == names
+  })
+}
+
+test "so does a file that may not be written" with scenarios {
+  with_drafts(first_dog, second_dog, () => {
+    write_file("third", earlier_result)
+    main_host().edit_disk(disk => { disk.denied = ["third"] })
+    expect run_command("--reject 2 --output third first second") == not_saved("access is denied")
+    expect read_file("third") == earlier_result and file_names() == ["first", "second", "third"]
+  })
+}
+
+// The result is synced before it's put in place, and its folder afterward.
+test "a sync that fails exits with 3, and leaves one whole file" with scenarios {
+  (good_syncs, left) = each((0, earlier_result), (1, third_dog))
+  with_drafts(first_dog, second_dog, () => {
+    write_file("third", earlier_result)
+    scenarios.set_disk_fault(:error_after(good_syncs))
+    expect run_command("--reject 2 --output third first second")
+      == not_saved("the system reported an error")
+    expect read_file("third") == left and file_names() == ["first", "second", "third"]
+  })
+}
+
+test "whatever fails, even the power, the file is the earlier one or the result" with scenarios {
+  is_there = each(false, true)
+  with_drafts(first_dog, second_dog, () => {
+    if is_there { write_file("third", earlier_result) }
+    check_all_or_nothing("--reject 2 --output third first second")
+  })
+}
+
+test "two runs that save to one file at once leave one whole result" with scenarios {
+  with_drafts(first_dog, second_dog, () => {
+    check_concurrent("--reject 2 --output third first second", "--list --output third first second")
   })
 }

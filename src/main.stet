@@ -43,6 +43,11 @@ fn Options.request_count(self) -> Int {
   Int(@list) + Int(@accept is not none) + Int(@reject is not none)
 }
 
+fn Options.output_path(self) -> Path? {
+  file = try @output
+  "{file.setting()}"
+}
+
 fn Options.has_empty_output_name(self) -> Bool { @output is some(file) and file.text().is_empty() }
 
 spec fn Options.wants_markup(self) -> Bool { not @list and @accept is none and @reject is none }
@@ -122,8 +127,25 @@ fn save_whole(path: Path, output: [u8]) { io.save_with(path, add => add(output))
 
 // Prints the output, or saves it if --output was given.
 fn deliver(output: [u8], options: Options) {
-  file = options.output else return io.write_stdout(output)
-  path: Path = "{file.setting()}"
+  // The same bytes are printed or saved, once, and never both.
+  claim before io.write_stdout(printed) { printed == output and options.output is none }
+  claim before save_whole(path, saved) { saved == output and options.output_path() == path }
+  claim io.write_stdout.calls.size <= 1 and save_whole.calls.size <= 1
+  claim if succeeds { io.write_stdout returned _ or save_whole returned _ }
+
+  // Neither draft is saved over.
+  claim before save_whole(path, _) {
+    io.is_same_file(path, options.before.path()) returned false
+      and io.is_same_file(path, options.after.path()) returned false
+  }
+
+  // Nor is any other file mistaken for a draft.
+  claim before io.is_same_file(path, draft) {
+    options.output_path() == path
+      and (draft == options.before.path() or draft == options.after.path())
+  }
+
+  path = options.output_path() else return io.write_stdout(output)
   if io.is_same_file(path, options.before.path()) or io.is_same_file(path, options.after.path()) {
     fail OutputIsDraft { name: path.display() }
   }
@@ -188,7 +210,7 @@ spec fn is_as_picked(draft: [u8], changes: Changes, accepted: [Bool], options: O
 fn main() -> u8 {
   // The markup shows the two files that were named, in that order, with the fewest edits. A
   // leading byte-order mark reads back too, but stands apart from the words.
-  claim before io.write_stdout(markup) {
+  claim before deliver(markup, _) {
     any cli.read<Options>(_, _, _, _, _) returned options {
       any io.read(first_path, _) returned first {
         any io.read(second_path, _) returned second {
@@ -210,7 +232,7 @@ fn main() -> u8 {
   }
 
   // The other options go by the same comparison that the markup would show.
-  claim before io.write_stdout(output) {
+  claim before deliver(output, _) {
     any cli.read<Options>(_, _, _, _, _) returned options {
       options.wants_markup() or any compare(_, _, marking) returned found {
         any Changes.of(_, _) returned changes {
@@ -229,7 +251,7 @@ fn main() -> u8 {
   }
 
   // One name is one draft, even if reading it again would give other bytes, as a pipe does.
-  claim before io.write_stdout(markup) {
+  claim before deliver(markup, _) {
     any cli.read<Options>(_, _, _, _, _) returned options {
       if names_one_draft(options) {
         every io.read(_, _) returned text {
@@ -245,21 +267,21 @@ fn main() -> u8 {
     }
   }
 
-  // A draft with a NUL byte isn't plain text. It gets a refusal, and no marked-up text or counts.
+  // A draft with a NUL byte isn't plain text. It gets a refusal.
   claim every io.read(_, _) returned text {
-    if text.has(0) {
-      result == 2 and io.write_stdout never called and Stderr.write never called
-    }
+    if text.has(0) { result == 2 }
   }
 
-  // Drafts that can be read are refused for nothing else, unless options are combined or a number
-  // is past the last change.
+  // Drafts that can be read are refused for nothing else, unless options are combined, a number is
+  // past the last change, or --output names nothing or a draft.
   claim if result == 2 {
     cli.read<Options> failed _
       or io.read failed _
       or any io.read(_, _) returned text { text.has(0) }
+      or io.is_same_file returned true
       or any cli.read<Options>(_, _, _, _, _) returned options {
         options.are_combined()
+          or options.output?.text() == ""
           or any Changes.of(_, _) returned changes { options.goes_past(changes.count()) }
       }
   }
@@ -267,19 +289,39 @@ fn main() -> u8 {
   // Those always get a refusal.
   claim every cli.read<Options>(_, _, _, _, _) returned options {
     if options.are_combined()
+        or options.output?.text() == ""
+        or io.is_same_file returned true
         or any Changes.of(_, _) returned changes { options.goes_past(changes.count()) } {
-      result == 2 and io.write_stdout never called and Stderr.write never called
+      result == 2
     }
   }
 
-  // Nothing else goes to standard output, apart from what std/cli prints for --help.
-  claim io.write_stdout.calls.size <= 1
+  // A refusal prints no output or counts, and changes no file.
+  claim if result == 2 {
+    io.write_stdout never called and save_whole never called and Stderr.write never called
+  }
+
+  // The output goes where the command line says. Nothing else is saved or goes to standard output,
+  // apart from what std/cli prints for --help.
+  claim before deliver(_, given) {
+    any cli.read<Options>(_, _, _, _, _) returned options { identical(given, options) }
+  }
+
+  claim io.write_stdout.calls.size <= 1 and deliver.calls.size <= 1
   claim never uses Stdout except [io.write_stdout, cli.read, cli.report]
+  claim never uses files except [files.read, save_whole]
+  claim never uses io.write_stdout except [deliver]
+  claim never uses save_whole except [deliver]
+
+  // Output that can't be written exits with 3, and gets no counts.
+  claim if io.write_stdout failed _ or save_whole failed _ or io.is_same_file failed _ {
+    result == 3 and Stderr.write never called
+  }
 
   // The old comparer is asked about the drafts that were printed, and the words in their marks.
   claim before confirm(first, second, counts) {
     any cli.read<Options>(_, _, _, _, _) returned options {
-      any io.write_stdout(markup) returned _ {
+      any deliver(markup, _) returned _ {
         body = markup_body(markup, options.words_only)
         if options.wants_markup() {
           shows(body, first.text, second.text, options.words_only)
@@ -300,15 +342,13 @@ fn main() -> u8 {
   // A comparison never looks finished if some of its output is missing.
   claim if result <= 1 {
     after cli.read<Options>(_, _, _, _, _) returned _ {
-      io.write_stdout returned _
-        and Stderr.write returned :done
-        and Stderr.write never returned :failed(_)
+      deliver returned _ and Stderr.write returned :done and Stderr.write never returned :failed(_)
     }
   }
 
   // It only succeeds after the check, and never if the counts differ.
   claim if result == 0 {
-    after io.write_stdout(_) returned _ { confirm called and confirm never returned :disagrees(_) }
+    after deliver(_, _) returned _ { confirm called and confirm never returned :disagrees(_) }
   }
 
   options = cli.read<Options>("drafts", reject_repeats: true) catch e { return cli.report(e) }

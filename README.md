@@ -33,7 +33,8 @@ whole sentences or phrases.
   One pipe under two different names isn't noticed, and the second draft is then empty.
 - It exits with 0 whether or not the drafts differ, 1 if the two methods' counts do, 2 for a wrong
   command line, a number past the last change, or a draft that can't be read or is refused, and 3 if
-  any of the output or the last line was lost. A panic or a lack of memory ends it with 101 or 102.
+  any of the output or the last line was lost, or the result can't be saved. A panic or a lack of
+  memory ends it with 101 or 102.
 
 ## Deciding on each change
 `--list` numbers the changes. `--reject NUMBERS` then prints the draft with those undone and the rest
@@ -43,7 +44,7 @@ made, and `--accept NUMBERS` with just those made. Give only one of the three.
     1. line 1 (was 1): {+The bird flew. +}The dog ran. It was
     2. line 1 (was 1): The dog ran. It was [-late.-]{+early.+}
     1 word deleted, 4 inserted. The old comparer agrees.
-    $ tmp/main --reject 2 first.txt second.txt > third.txt
+    $ tmp/main --reject 2 --output third.txt first.txt second.txt
     1 word deleted, 4 inserted. The old comparer agrees.
     $ cat third.txt
     The bird flew. The dog ran. It was late.
@@ -58,13 +59,21 @@ made, and `--accept NUMBERS` with just those made. Give only one of the three.
   last change, you're only told how many there are.
 - The result is plain text. With `--words-only`, its unmarked spacing and its leading byte-order mark
   are the second draft's. That option changes the numbering, so give it to both commands or neither.
-- No draft is altered. Send the result to a new file, since the shell would empty a draft before it's
-  read.
 - The last line is always about the whole comparison.
+
+## Saving the result
+`--output FILE` saves what would have been printed: the marked-up text, the list or the resulting
+draft. The last line still goes to standard error.
+
+- FILE is created, or replaced whole. It never holds part of a result. `-` is a name like any other.
+- A run that's refused, with exit code 2, leaves FILE as it was, so a mistyped number loses nothing.
+- No draft is altered: if FILE is one of the two, under any name, the run is refused.
+- If FILE can't be written, the exit code is 3, with a message that names it and no counts. Its folder
+  has to exist.
 
 ## Time and memory
 Memory grows with the drafts' length, and time mostly with the square of the changed words. Both are
-about the same with `--list`, `--accept` or `--reject`, even for a million changes.
+about the same with `--list`, `--accept`, `--reject` or `--output`, even for a million changes.
 
 | Words in each draft | Changed words | Time | Memory |
 |-:|-:|-:|-:|
@@ -76,10 +85,12 @@ about the same with `--list`, `--accept` or `--reject`, even for a million chang
 
 ## What's proved
 If a draft that's read has a NUL byte, the exit code is 2, with no output and no counts. So it is if
-two of `--list`, `--accept` and `--reject` are combined, or a number is past the last change. Once the
-command line has been parsed, drafts that can be read are refused for nothing else.
+two of `--list`, `--accept` and `--reject` are combined, a number is past the last change, or
+`--output` is empty or is found to name a draft. Once the command line has been parsed, drafts that can
+be read are refused for nothing else. No run that exits with 2 creates or changes a file.
 
 The rest hold for drafts of any length and with any other bytes, in every comparison that finishes.
+With `--output`, what they say of printed text holds for the bytes that are handed over to be saved.
 - The marked-up text reads back as the two files that were named, byte for byte. With
   `--words-only`, the second is still exact, and the first has the same words in the same order.
   Nothing else goes to standard output. A name that's given twice is the same draft on both sides.
@@ -101,11 +112,13 @@ The rest hold for drafts of any length and with any other bytes, in every compar
 - The verdict is "agrees" exactly when the old comparer ran on these drafts' words and gave both
   counts. It's "too long" exactly when the table would be over 64 MiB, and then the table is never
   built.
+- With `--output`, the result isn't printed. FILE is the only file that's saved, at most once, and only
+  after the system has said that it's neither draft. If saving fails, the exit code is 3, with no counts.
 - A comparison only exits with 0 if the text and a last line were written, and the verdict isn't that
   the counts differ.
 
 The proofs stop at the bytes that are read from the files and those that are handed to standard
-output. They don't rule out a panic, or running out of memory.
+output, or to the function that saves them. They don't rule out a panic, or running out of memory.
 
 ## What's checked as it runs
 Nothing is proved about the C, which runs in a sandbox. Every run checks that the splitter's words
@@ -125,6 +138,10 @@ counts are checked against the old table.
   result, are compared with a model in test/changes.py, on drawn drafts and on 100,000 changes.
 - Refusing malformed NUMBERS or a repeated `--accept` or `--reject`, and saying how many changes there
   are.
+- That FILE gets exactly what the same command prints without `--output`, on drawn drafts and on a
+  million words, and that a missing FILE or a repeated `--output` is refused.
+- That FILE is always the earlier file or the whole result. That's tried on a simulated disk that
+  fills up, fails or loses power, with a run that's killed, and with two runs at once.
 - The C module, reading the files, printing, the wording and numbers of the last line, which file a
   refusal names, and the other exit codes.
 - That moving the edits ends, and that the whole run finishes without a panic, and its time and memory,

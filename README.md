@@ -112,8 +112,9 @@ With `--output`, what they say of printed text holds for the bytes that are hand
 - The verdict is "agrees" exactly when the old comparer ran on these drafts' words and gave both
   counts. It's "too long" exactly when the table would be over 64 MiB, and then the table is never
   built.
-- With `--output`, the result isn't printed. FILE is the only file that's saved, at most once, and only
-  after the system has said that it's neither draft. If saving fails, the exit code is 3, with no counts.
+- With `--output`, the result isn't printed, and without it no file is written. It's saved at most
+  once, to a path that the system has said is neither draft. If saving fails, the exit code is 3, with
+  no counts. Making that path from FILE, and the save itself, are only tested.
 - A comparison only exits with 0 if the text and a last line were written, and the verdict isn't that
   the counts differ.
 

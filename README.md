@@ -84,42 +84,49 @@ about the same with `--list`, `--accept`, `--reject` or `--output`, even for a m
 | 10,000,000 | 25,000 | 6 s | 1.3 GB |
 
 ## What's proved
-If a draft that's read has a NUL byte, the exit code is 2, with no output and no counts. So it is if
-two of `--list`, `--accept` and `--reject` are combined, a number is past the last change, or
-`--output` is empty or is found to name a draft. Once the command line has been parsed, drafts that can
-be read are refused for nothing else. No run that exits with 2 creates or changes a file.
+These hold for drafts of any length, in every run that doesn't panic or run out of memory. With
+`--output`, "printed" means handed over to be saved.
 
-The rest hold for drafts of any length and with any other bytes, in every comparison that finishes.
-With `--output`, what they say of printed text holds for the bytes that are handed over to be saved.
-- The marked-up text reads back as the two files that were named, byte for byte. With
-  `--words-only`, the second is still exact, and the first has the same words in the same order.
-  Nothing else goes to standard output. A name that's given twice is the same draft on both sides.
-- A leading byte-order mark is marked up as described above, and never changes the counts. Throughout
-  this list, the words and edits are those that follow it.
-- The printed edits are the fewest possible: no other way to line up the words deletes or inserts
-  fewer, even when the last line says "Not confirmed". The search for them always ends.
-- The printed marks hold exactly as many words as are counted, and no edit starts or ends inside a
-  word. Moving edits for readability keeps the same words in the same order, so it adds none.
-- The list has one line for each change of the same comparison, with marks grouped as described
-  above. Every mark reads back from it once, in order and byte for byte, on a line that starts with its
-  change's number, and it has no other marks. A marked byte-order mark counts as change 1, but what
-  its line says is only tested.
-- `--accept` and `--reject` go by those same numbers. The result is the unmarked text, what each
-  accepted change inserts and what each rejected one deletes, and no word of them is lost, split or run
-  into another. Reading NUMBERS from the command line is only tested.
-- Accepting every change gives the second file, byte for byte. Rejecting every change gives the first,
-  or with `--words-only` its words, after the second's leading byte-order mark, if any.
-- The verdict is "agrees" exactly when the old comparer ran on these drafts' words and gave both
-  counts. It's "too long" exactly when the table would be over 64 MiB, and then the table is never
-  built.
-- With `--output`, the result isn't printed, and without it no file is written. It's saved at most
-  once, to a path that the system has said is neither draft. If saving fails, the exit code is 3, with
-  no counts. Making that path from FILE, and the save itself, are only tested.
-- A comparison only exits with 0 if the text and a last line were written, and the verdict isn't that
-  the counts differ.
+Comparing:
+- Both drafts read back from the marked-up text, byte for byte, and nothing else is printed with it.
+  With `--words-only`, the second is still exact, and the first has the same words in the same order.
+- A name that's given twice is the same draft on both sides.
+- A leading byte-order mark is marked up as described above. It's no word, and never changes the counts.
+- The edits are the fewest possible: no other way to line up the words deletes or inserts fewer, even
+  when the last line says "Not confirmed". The search for them always ends.
+- The marks hold exactly as many words as are counted, and none starts or ends inside a word.
+- Moving edits for readability adds no changed word.
+- The verdict is "agrees" exactly when the old comparer ran on these drafts' words and got the same two
+  counts. It's "too long" exactly when the table would be over 64 MiB, and then it's never built.
 
-The proofs stop at the bytes that are read from the files and those that are handed to standard
-output, or to the function that saves them. They don't rule out a panic, or running out of memory.
+Deciding on changes:
+- The list has one line for each change, grouped as described above. Every mark is on its change's
+  line, once, in order and byte for byte, and the list has no other marks. A marked byte-order mark
+  counts as change 1. What its line says, and the other lines' line numbers and unmarked words, are only
+  tested.
+- `--accept` and `--reject` go by the list's numbers, given the same drafts and the same choice of
+  `--words-only`. The result is the unmarked text, what each accepted change inserts and what each
+  rejected one deletes. No word of those is lost, split or run into another.
+- Accepting every change gives the second draft, and rejecting every change gives the first, byte for
+  byte. With `--words-only`, rejecting only brings back the first draft's words: a paragraph break may
+  be lost or added, and any leading byte-order mark is the second draft's.
+
+Refusing and saving:
+- A run is refused, with exit code 2, if a draft has a NUL byte, two of `--list`, `--accept` and
+  `--reject` are combined, a number is past the last change, or FILE's name is empty or is found to be a
+  draft's. The only other reasons are a command line that can't be parsed and a draft that can't be read.
+- A refused run prints no result and no counts, and creates or changes no file.
+- Without `--output`, no file is written. With it, the result doesn't go to standard output. It's saved
+  at most once, and only after the system has said that FILE is neither draft.
+- If printing or saving reports a failure, the exit code is 3, with no counts.
+- A comparison only exits with 0 if the result and a last line were written, and the old comparer
+  didn't disagree.
+
+The steps before and after all of these are only tested:
+- Reading the command line, including NUMBERS and FILE, and reading the drafts' files.
+- Putting the counts and the verdict into the last line.
+- Writing the result out. So it isn't proved that FILE gets exactly the result, or that it never holds
+  part of one.
 
 ## What's checked as it runs
 Nothing is proved about the C, which runs in a sandbox. Every run checks that the splitter's words

@@ -84,8 +84,8 @@ about the same with `--list`, `--accept`, `--reject` or `--output`, even for a m
 | 10,000,000 | 25,000 | 6 s | 1.3 GB |
 
 ## What's proved
-These hold for drafts of any length, in every run that doesn't panic or run out of memory. With
-`--output`, "printed" means handed over to be saved.
+These hold for drafts of any length, in every run that finishes. They don't rule out a panic, or running
+out of memory. With `--output`, "printed" means handed over to be saved.
 
 Comparing:
 - Both drafts read back from the marked-up text, byte for byte, and nothing else is printed with it.

@@ -50,3 +50,75 @@ Already settled by the owner, and still so: UTF-16 with no NUL (`犬が走った
 - `--output` with odd, long and non-UTF-8 names, links, devices, a draft by other spellings, closed
   streams, a kill during the save, and 20 runs at once. Malformed and huge NUMBERS.
 - Not tried: a real disk that fills or fails, or any user but root.
+
+## 2027-01-06, a second review, at e6b4063
+The code is as it was for the review above. Two more small bugs, both in where edits land. I found no
+wrong count, lost word, panic or partly saved FILE.
+
+### Bug: a new sentence isn't always split off from an edit to the one beside it
+    first:   Rent is due in May.
+    second:  Rent is due by May. The lease ends in June.
+    printed: Rent is due {+by May. The lease ends +}in [-May.-]{+June.+}
+    right:   Rent is due [-in-]{+by+} May.{+ The lease ends in June.+}
+
+Both delete 1 word and insert 6, and NOTES.md says that "a whole sentence is split off from an edit to
+the sentence beside it". What's printed reads as if May had become June. With the drafts swapped, the
+program gets it right. The next one goes wrong in both directions:
+
+    first:   The board of the firm met in May.
+    second:  The new board of the firm is small. The board of the firm first met in May.
+    printed: The {+new +}board of the firm {+is small. The board of the firm first +}met in May.
+    right:   {+The new board of the firm is small. +}The board of the firm {+first +}met in May.
+
+The new sentence is spread over two changes, so it can't be rejected by itself: `--reject 2` gives
+`The new board of the firm met in May.` I drew 10,000 revisions of real English prose, each with one
+sentence added or cut and one word edited in its neighbor. In 65, that sentence was only partly marked,
+though marking it whole would change no more words.
+
+### Bug: some sentence ends are missed, so a new sentence is marked from its middle
+Each second draft only gains a sentence, which NOTES.md says is marked whole. It also says that a sentence
+ends at its punctuation "and any closing quotes, brackets or footnote numbers". The first draft is the
+unmarked text, and the second is all of it.
+
+    printed: Costs rose.[1–3] The {+bird flew.[5–7] The +}dog ran.
+    right:   Costs rose.[1–3] {+The bird flew.[5–7] +}The dog ran.
+
+    printed: „Es ist spät.“ Der {+Mann rief: „Halt!“ Der +}Hund lief.
+    right:   „Es ist spät.“ {+Der Mann rief: „Halt!“ +}Der Hund lief.
+
+    printed: Reads took 2 ms. The {+writes took 5 ms. The +}test passed.
+    right:   Reads took 2 ms. {+The writes took 5 ms. +}The test passed.
+
+The same happens with `rose.[1, 2]`, `rose.1`, `»Halt!«` and `« Oui. »`. It's right with `[1-3]`,
+`“Halt!”` and `ns.` The list of abbreviations has the title `Ms.`, but not `ms.` or `MS.`, and neither of
+those ends a sentence.
+
+### For the owner to decide
+1. A moved sentence is two changes, and nothing says that they belong together. For
+   `Pay is due in May. The dog ran home and slept all day.` against the same two sentences swapped,
+   `--reject 2` loses `Pay is due in May.`, which both drafts have, and `--reject 1` gives it twice.
+2. A draft can hide a change from someone who reads `--list` on a terminal, since escape bytes are
+   passed on. For `We pay 10 now and it is due in May.` against
+   `We pay 99 now and it is due in \e7\e[1A\e[2K\e8June.`, where `\e` is ESC, tmux shows only change 2.
+3. Placing the edits can be slow where the search is quick, on very repetitive text. Take 100,000 lines
+   of `0` against 300,000, each followed by `End`. That takes 0.1 s, but 27 s if the second draft is
+   double-spaced. With 500,000 against a million, I stopped it after four minutes. No report is likely
+   to look like this.
+4. If main.foreign is missing, or too few files may be opened, the exit code is 2. README.md gives that
+   code only for faults in the command line or the drafts. The message is clear, and FILE is kept.
+
+Already settled by the owner, and still so: cutting every second sentence of 300,000 words takes 27 s,
+and swapping the halves takes 50 s.
+
+### What else I tried
+- 150,000 drawn pairs with headings, capitals inside sentences and edits on both sides. No unchanged
+  sentence was torn. In 113, two edits that could slide together were left apart, much as in the first
+  review's bug: `Al c d.` against `Al d. Al c c c.` gives `{+Al d. +}Al {+c +}c [-d.-]{+c.+}`.
+- A moved chapter, a short extract of a million words, sparse tables, dot leaders, LF against CR LF,
+  4,095 words of 2 KB, ten million brackets, 100 MB of spacing, and 60 million words a side. None took
+  over 14 s. Also both sides of the old table's limit, with drafts of equal and unequal length.
+- A draft replaced while it's read, non-blocking pipes, a pipe that stalls for 35 s, and the program's
+  own markup as a draft.
+- `--output` with `..` after a link, a dangling link, a draft on standard input, a umask and extended
+  attributes. Misspelled and shortened options, `--`, and `--help` among other options.
+- Still not tried: a real disk that fills or fails, or any user but root.

@@ -1,9 +1,7 @@
 # Notes
 
 ## Open questions about the spec
-- May `--output` name one of the two drafts? The ticket says that FILE is replaced if it's there, but
-  rule 12 says that no draft's file is altered. For now the rule wins: the run is refused with exit
-  code 2, even if FILE is the draft by another spelling, a symbolic link or a hard link.
+None.
 
 ## Rules that must always hold
 1. Applying the edits to my first draft gives my second, byte for byte.
@@ -22,7 +20,8 @@
 10. Whatever I pick, each number means the change that the list shows under it. That change is taken or
     undone whole, and no word is lost, split or run into another.
 11. The list hides nothing: every mark of the comparison is in exactly one of its lines.
-12. No draft's file is altered.
+12. No draft's file is altered. If `--output` names one, even by another spelling, a symbolic link or a
+    hard link, the run is refused with exit code 2.
 13. What `--output` saves is, byte for byte, what the same command would print without it.
 14. Its FILE has either all that it had before or the whole new result, never part of one.
 15. A run that's refused, with exit code 2, leaves FILE as it was, and doesn't create it.

@@ -270,6 +270,35 @@ test "with --words-only, it has the second draft's unmarked spacing" with scenar
   check_spelled(flags, "BOM{first_barn}", second_barn, result, "3 words deleted, 1")
 }
 
+test "rejecting with --words-only neither loses nor invents a paragraph break" with scenarios {
+  (numbers, before, after, counts) = each(
+    (
+      "1",
+      "Costs rose.\n\nThe dog ran.",
+      "Costs rose. We know why.\n\n  The dog ran.",
+      "0 words deleted, 3",
+    ),
+    ("1", "the old\ndog", "the\n  dog", "1 word deleted, 0"),
+    (
+      "1-2",
+      "Costs rose.\n\nThe board met and saw the old\nplan fail.\n",
+      "Costs rose. We know why.\n\n  The board met and saw the\n  plan fail.\n",
+      "1 word deleted, 3",
+    ),
+  )
+  check_spelled("--words-only --reject {numbers}", before, after, before, counts)
+}
+
+test "so a paragraph break beside a changed word is marked, but no other" with scenarios {
+  check_spelled(
+    "--words-only",
+    "Title\n\nThe dog ran to the\nbarn and slept.\n\nIt rained.\n",
+    "Title page The dog ran to the old barn and\nslept. It rained.\n",
+    "Title[-\n\n-]\{+ page +}The dog ran to the \{+old +}barn and\nslept. It rained.\n",
+    "0 words deleted, 2",
+  )
+}
+
 test "a marked byte-order mark is decided by itself" with scenarios {
   (flags, before, after, result) = each(
     ("--accept 1", "BOMa", "b", "a"),

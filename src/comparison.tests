@@ -1,5 +1,6 @@
 import random
 import ./alignment { Run }
+import ./changes { Changes }
 import ./edits { Change }
 import ./markup { marked_up }
 import ./old_comparer { OldComparer }
@@ -272,5 +273,57 @@ test "so they do for every short gap, at a draft's ends and between two words" {
     for new_gap in all_texts("y \n", 3) {
       check_markup(concat([start, old_gap, end]), concat([start, new_gap, end]), marking)
     }
+  }
+}
+
+// Whether there's a blank line before each word but the first.
+fn paragraph_breaks(text: [u8]) -> List<Bool> {
+  draft = Draft.split(text)
+  List.filled_by(draft.words.size, position => {
+    spacing = draft.spacing(position).replace("\r\n", "\n").replace("\r", "\n")
+    position > 0 and spacing.count(byte => byte == '\n') >= 2
+  })
+}
+
+// Two words that are side by side in both drafts have no changed word between them. With only words
+// marked, their break is the second draft's. Every other break has to be the first draft's.
+fn check_rejected_breaks(before: [u8], after: [u8], marking: Marking) {
+  pieces = compare(Draft.split(before), Draft.split(after), marking).pieces
+  (old_kept, new_kept) = (kept_positions(pieces, :deleted), kept_positions(pieces, :inserted))
+  var expected = paragraph_breaks(before)
+  for k in 1..old_kept.size {
+    is_away = old_kept[k] == old_kept[k - 1] + 1 and new_kept[k] == new_kept[k - 1] + 1
+    if marking == :words_only and is_away {
+      expected[old_kept[k]] = paragraph_breaks(after)[new_kept[k]]
+    }
+  }
+
+  changes = Changes.of(none, pieces)
+  expect paragraph_breaks(changes.applied(List.filled(changes.count(), false))) == expected
+}
+
+fn any_spacing(edit rng: random.Rng) -> Text {
+  var spacing = ""
+  for _ in 0..=rng.below(3) {
+    spacing.add([" ", " ", "\t", "\n", "\n", "\r\n", "\r"][rng.below(7)])
+  }
+
+  spacing
+}
+
+fn any_spaced_words(edit rng: random.Rng) -> Text {
+  var text = if rng.below(2) == 0 { any_spacing(edit rng) } else { "" }
+  for _ in 0..rng.below(7) {
+    text.add(["a", "b", "c"][rng.below(3)] + any_spacing(edit rng))
+  }
+
+  if rng.below(2) == 0 { text } else { text.trim_end() }
+}
+
+test "rejecting brings back the first draft's paragraph breaks at the changed words" (seed: u64) {
+  var rng = random.new(seed)
+  for _ in 0..50 {
+    (before, after) = (any_spaced_words(edit rng), any_spaced_words(edit rng))
+    for marking in Marking.all { check_rejected_breaks(before, after, marking) }
   }
 }

@@ -7,7 +7,7 @@ None.
 1. Applying the edits to my first draft gives my second, byte for byte.
 2. I can't mistake my own text for a mark: both drafts can be read back from the marked-up text,
    byte-order marks included. If I ask for `--words-only`, I lose the first one's spacing and its
-   leading byte-order mark, but none of its words.
+   leading byte-order mark, but none of its words, and no paragraph break at a changed one.
 3. The new method deletes and inserts as many words as the old one, which is the fewest possible,
    however long it takes to find them.
 4. Moving an edit to make it read better never adds a changed word.
@@ -25,6 +25,8 @@ None.
 13. What `--output` saves is, byte for byte, what the same command would print without it.
 14. Its FILE has either all that it had before or the whole new result, never part of one.
 15. A run that's refused, with exit code 2, leaves FILE as it was, and doesn't create it.
+16. Rejecting a change brings back my first draft's paragraph breaks at its words, with or without
+    `--words-only`.
 
 ## Other rules
 - A word is a run of bytes between ASCII white space. Case and punctuation are part of it. Nothing is
@@ -50,6 +52,9 @@ None.
   marked that the other copy wouldn't need.
 - With `--words-only`, an insertion's leading white space is left outside its mark where the first
   draft's words would otherwise run together.
+- A paragraph break is a blank line between two words, and several blank lines are one break. With
+  `--words-only`, one between two unchanged words is never marked, even inside a change. If mixed line
+  ends leave it unclear whether a rejection would alter one, as with LF CR or CR CR LF, it's marked.
 - If my choice of changes starts the result with a word that begins with a byte-order mark's bytes,
   nothing is put in front of it, though a later comparison takes those bytes for a byte-order mark.
 - In a replacement, the deletion is printed first.

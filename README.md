@@ -18,7 +18,8 @@ whole sentences or phrases.
   64 MiB, which is 4,095 words a side. Otherwise the line says "Not confirmed".
 - Changes of spacing are marked, but aren't counted as words. `--words-only` leaves them unmarked,
   which helps if lines were rewrapped. The first draft's words can still be read back, but not its
-  spacing.
+  spacing. But where rejecting a changed word would then lose or invent a paragraph break, that place
+  is marked just as it is without the option, even if one mark is only spacing.
 - Where a draft's own text would spell a mark, a backslash goes between the two characters, as in
   `[\-1, 1]`. A draft's own backslashes are doubled. Marks don't nest, so read them from left to right:
   `[-x[-]` deletes `x[`.
@@ -58,7 +59,9 @@ made, and `--accept NUMBERS` with just those made. Give only one of the three.
 - NUMBERS is numbers and ranges joined by commas, such as `7,2-4`, in any order. If one is past the
   last change, you're only told how many there are.
 - The result is plain text. With `--words-only`, its unmarked spacing and its leading byte-order mark
-  are the second draft's. That option changes the numbering, so give it to both commands or neither.
+  are the second draft's, but the paragraph breaks beside and among a rejected change's deleted or
+  inserted words are the first draft's. That option changes the numbering, so give it to both commands
+  or neither.
 - The last line is always about the whole comparison.
 
 ## Saving the result
@@ -108,8 +111,8 @@ Deciding on changes:
   `--words-only`. The result is the unmarked text, what each accepted change inserts and what each
   rejected one deletes. No word of those is lost, split or run into another.
 - Accepting every change gives the second draft, and rejecting every change gives the first, byte for
-  byte. With `--words-only`, rejecting only brings back the first draft's words: a paragraph break may
-  be lost or added, and any leading byte-order mark is the second draft's.
+  byte. With `--words-only`, rejecting is only proved to bring back the first draft's words, and any
+  leading byte-order mark is the second draft's. Its paragraph breaks are only tested.
 
 Refusing and saving:
 - A run is refused, with exit code 2, if a draft has a NUL byte, two of `--list`, `--accept` and
@@ -141,7 +144,8 @@ counts are checked against the old table.
   an edit whole sentences if it can. Replacements and weaker breaks are tested by examples.
 - That a leading byte-order mark moves no edit, on drawn drafts.
 - Finding where sentences end, on drawn English text with quotes, abbreviations, footnotes and lists.
-- That `--words-only` leaves no mark that's only white space.
+- That with `--words-only`, rejecting brings back the first draft's paragraph breaks at the changed
+  words, and that a mark is only white space just where such a break needs it, on drawn drafts.
 - The list's line numbers and the unmarked words in its excerpts. The whole list, and the drafts that
   result, are compared with a model in test/changes.py, on drawn drafts and on 100,000 changes.
 - Refusing malformed NUMBERS or a repeated `--accept` or `--reject`, and saying how many changes there

@@ -40,6 +40,22 @@ fn line_breaks(spacing: [u8]) -> Size {
   spacing.count(byte => byte == ending)
 }
 
+// A line ends at LF, CR LF or CR.
+pub fn line_ends(text: [u8]) -> Size {
+  var count: Size = 0
+  for at, byte in text {
+    if byte == '\n' or (byte == '\r' and text.get(at + 1) != '\n') { count += 1 }
+  }
+
+  count
+}
+
+// Whether both spacings are paragraph breaks, or neither is. Where CRs and LFs are mixed, the two
+// ways of counting lines can differ, and so can editors, so it has to be true by both.
+pub fn break_alike(a: [u8], b: [u8]) -> Bool {
+  (line_breaks(a) >= 2) == (line_breaks(b) >= 2) and (line_ends(a) >= 2) == (line_ends(b) >= 2)
+}
+
 const sentence_ends: List<Text> = [".", "!", "?", "…"]
 const clause_ends: List<Text> = [",", ";", ":", "—", "–"]
 

@@ -233,14 +233,52 @@ test "with only words marked, the first draft's words stay apart" {
   expect marked("a\nx\nb", "a b", :words_only) == "a[-\nx\n-] b"
 }
 
+test "and a break is kept however its lines end" {
+  end = each("\n", "\r\n", "\r", "\r\r\n")
+  expect marked("a{end}{end}b", "a x b", :words_only) == "a[-{end}{end}-]\{+ x +}b"
+  expect marked("a{end}{end}b", "a{end}x b", :words_only) == "a{end}[-{end}-]\{+x +}b"
+  expect marked("a{end}{end}b", "a{end}{end}{end}x b", :words_only) == "a{end}{end}\{+{end}x +}b"
+}
+
+// Whether a spacing has a blank line if every CR ends a line, and if CRs are ignored beside LFs.
+fn blank_lines(spacing: [u8]) -> (Bool, Bool) {
+  (crs, lfs) = (spacing.count(byte => byte == '\r'), spacing.count(byte => byte == '\n'))
+  ends = spacing.replace("\r\n", "\n").count(byte => byte is '\r' | '\n')
+  (ends >= 2, lfs >= 2 or (lfs == 0 and crs >= 2))
+}
+
+fn blank_lines_between_words(pieces: [Piece]) -> List<(Bool, Bool)> {
+  text = pieces.filter(piece => piece.change != :inserted).flat_map(piece => piece.text)
+  draft = Draft.split(text)
+  List.filled_by(max(draft.words.size - 1, 0), position => blank_lines(draft.spacing(position + 1)))
+}
+
+// A mark that's only white space has to be beside one with words, and a break has to depend on it.
+fn check_marked_spacing(pieces: [Piece]) {
+  for at, piece in pieces {
+    if piece.change == :kept or word_list(piece.text).size > 0 { continue }
+
+    beside = pieces[if piece.change == :deleted { at + 1 } else { at - 1 }]
+    expect beside.change != :kept and word_list(beside.text).size > 0
+
+    var unmarked = copy pieces
+    unmarked[at].change = if piece.change == :deleted { :inserted } else { :kept }
+    if blank_lines_between_words(unmarked).size < blank_lines_between_words(pieces).size {
+      // Two words have run together, so the insertion's own leading space would part them.
+      unmarked[at] = Piece { change: :kept, text: Draft.split(beside.text).spacing(0) }
+    }
+
+    expect blank_lines_between_words(unmarked) != blank_lines_between_words(pieces)
+  }
+}
+
 fn check_markup(before: [u8], after: [u8], marking: Marking) {
   found = compare(Draft.split(before), Draft.split(after), marking)
   printed = reading(marked_up(found.pieces)) else panic("a mark is left open")
   expect printed.second == after
   expect word_list(printed.first) == word_list(before)
   expect marking == :words_only or printed.first == before
-  expect marking == :all_changes
-    or (printed.deleted + printed.inserted).all(text => word_list(text).size > 0)
+  if marking == :words_only { check_marked_spacing(found.pieces) }
 
   old_way = OldComparer.compare(before, after)
   expect found.counts == Counts { deleted: old_way.deleted.size, inserted: old_way.inserted.size }
@@ -280,8 +318,7 @@ test "so they do for every short gap, at a draft's ends and between two words" {
 fn paragraph_breaks(text: [u8]) -> List<Bool> {
   draft = Draft.split(text)
   List.filled_by(draft.words.size, position => {
-    spacing = draft.spacing(position).replace("\r\n", "\n").replace("\r", "\n")
-    position > 0 and spacing.count(byte => byte == '\n') >= 2
+    position > 0 and blank_lines(draft.spacing(position)).0
   })
 }
 
@@ -324,6 +361,9 @@ test "rejecting brings back the first draft's paragraph breaks at the changed wo
   var rng = random.new(seed)
   for _ in 0..50 {
     (before, after) = (any_spaced_words(edit rng), any_spaced_words(edit rng))
-    for marking in Marking.all { check_rejected_breaks(before, after, marking) }
+    for marking in Marking.all {
+      check_rejected_breaks(before, after, marking)
+      check_markup(before, after, marking)
+    }
   }
 }

@@ -2,10 +2,11 @@
 part proofs/edits
 
 import ./alignment { Alignment, is_selection, run_in_gap }
+import ./boundaries { break_alike }
 import ./draft { Draft, has_its_words, spacing_is_blank, word_is_whole }
 import ./ends { common_head, common_tail }
 import ./words {
-  is_all_spacing, is_blank, is_set_apart, padding_adds_no_words, spacing_has_no_words,
+  is_all_spacing, is_blank, is_set_apart, is_spacing, padding_adds_no_words, spacing_has_no_words,
   words_join_around, words_of,
 }
 
@@ -13,7 +14,8 @@ pub type Change = kept | deleted | inserted
 pub data Piece { change: Change, text: [u8] }
 
 // With `words_only`, white space that has changed by itself is shown as the second draft has it,
-// with no marks. The first draft's words can still be read back, but not its spacing.
+// with no marks. The first draft's words can still be read back, and its paragraph breaks at the
+// changed ones, but not the rest of its spacing.
 pub type Marking = all_changes | words_only
 
 // Leaving out the insertions gives the text that the edits apply to. Leaving out the deletions
@@ -83,7 +85,9 @@ pub fn pieces(before: Draft, after: Draft, alignment: Alignment, marking: Markin
     }
 
     exact = exact_edit(old_gap, new_gap)
-    shown = if marking == :words_only { without_spacing_changes(exact, new_gap) } else { exact }
+    quiet = without_spacing_changes(exact, new_gap)
+    is_quiet = marking == :words_only and not alters_break(quiet, old_gap, new_gap)
+    shown = if is_quiet { quiet } else { exact }
     proof unmarked_ends_have_no_words(shown, new_gap, pending, word)
     proof still_reads_as(read, shown.first_text(new_gap), first, old_gap.text, word, marking)
     prove after.text[done..new_gap.start + shown.head] == pending + new_gap.text[..shown.head]
@@ -120,7 +124,13 @@ fn add(edit pieces: List<Piece>, change: Change, text: [u8]) {
 
 // All the bytes between two kept words, which begin at the offset `start`. If there's no changed
 // word among them, the first spacing and the last are the same one.
-data GapText { start: Size, text: [u8], first_spacing: [u8], last_spacing: [u8] }
+data GapText {
+  start: Size,
+  text: [u8],
+  first_spacing: [u8],
+  last_spacing: [u8],
+  ends_between_words: Bool,  // The last spacing has a word on each side.
+}
 
 fn gap_text(draft: Draft, kept: [Size], gap: Size) -> GapText {
   proved require is_selection(kept, draft.words.size) and gap <= kept.size
@@ -139,6 +149,7 @@ fn gap_text(draft: Draft, kept: [Size], gap: Size) -> GapText {
     text: draft.text[start..draft.spacing_end(run.next)],
     first_spacing: draft.spacing(run.first),
     last_spacing: draft.spacing(run.next),
+    ends_between_words: 0 < run.next < draft.words.size,
   }
 }
 
@@ -183,4 +194,17 @@ fn without_spacing_changes(exact: GapEdit, new_gap: GapText) -> GapEdit {
   }
 
   shown
+}
+
+// Whether rejecting the gap's changed words would lose or invent a paragraph break. Only its last
+// spacing can differ from the first draft's, since the rest is shared or is in the deletion.
+fn alters_break(shown: GapEdit, old_gap: GapText, new_gap: GapText) -> Bool {
+  if not old_gap.ends_between_words or (is_blank(old_gap.text) and is_blank(new_gap.text)) {
+    return false
+  }
+
+  tail = new_gap.text[new_gap.text.size - shown.tail..]
+  rejected = concat([new_gap.text[..shown.head], shown.deleted, tail])
+  end = if rejected.find_last_where(byte => not is_spacing(byte)) is some(at) { at + 1 } else { 0 }
+  not break_alike(rejected[end..], old_gap.last_spacing)
 }

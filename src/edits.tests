@@ -67,7 +67,7 @@ test "without spacing changes, the words and the second draft are as they were" 
   first = quiet.filter(piece => piece.change != :inserted).flat_map(piece => piece.text)
   expect word_list(first) == word_list(before_text)
 
-  marks = quiet.filter(piece => piece.change != :kept)
+  marks = quiet.filter(piece => piece.change != :kept and word_list(piece.text).size > 0)
   worded = exact.filter(piece => piece.change != :kept and Draft.split(piece.text).words.size > 0)
   expect marks.map(piece => piece.change) == worded.map(piece => piece.change)
   for at, mark in marks {

@@ -1,6 +1,7 @@
 // Lists the changes: `2. line 14 (was 12): It was [-late.-]{+early.+} We went home`.
 part proofs/listing
 
+import ./boundaries { line_ends }
 import ./changes { Changes, change_count, count_grows, group_start }
 import ./draft { Draft }
 import ./edits { Change, Piece }
@@ -109,14 +110,4 @@ fn line_numbers(changes: Changes, draft: Draft, own: Change) -> List<Size> {
   }
 
   lines
-}
-
-// A line ends at LF, CR LF or CR.
-fn line_ends(text: [u8]) -> Size {
-  var count: Size = 0
-  for at, byte in text {
-    if byte == '\n' or (byte == '\r' and text.get(at + 1) != '\n') { count += 1 }
-  }
-
-  count
 }

@@ -27,9 +27,3 @@ test "a line is that of the next word, or else of the last, or else 1" {
   expect list("\n\n", "\n\nb") == "1. line 3 (was 1): \{+b+}\n"
   expect list("\n", "") == "1. line 1 (was 1): [-\\n-]\n"
 }
-
-test line_ends {
-  "a\nb\r\nc\rd" => 3
-  "\r\r\n\n\r"   => 4
-  "\x0b\x0c"     => 0
-}

@@ -67,6 +67,15 @@ test "a new sentence is told apart from an edit to the one beside it" {
     == `It is [-now -]done.[- Lunch is done.-]`
 }
 
+test "even if that keeps other words than the search did" {
+  expect marked("Rent is due in May.\n", "Rent is due by May. The lease ends in June.\n")
+    == "Rent is due [-in-]\{+by+} May.\{+ The lease ends in June.+}\n"
+  expect marked(
+    "The new board of the firm is small. The board of the firm first met in May.\n",
+    "The board of the firm met in May.\n",
+  ) == "[-The new board of the firm is small. -]The board of the firm [-first -]met in May.\n"
+}
+
 test "what's left after that still goes where it's whole sentences" {
   expect marked("No No.\n\nNo.", "No No Yes\n\nNo. No No.\n\nNo. No.")
     == "\{+No No Yes\n\nNo. +}No No.\n\nNo.\{+ No.+}"

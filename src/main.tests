@@ -254,6 +254,16 @@ test "--reject undoes those changes, and --accept the others" with scenarios {
   check_spelled(flags, first_report, second_report, result, "4 words deleted, 8")
 }
 
+test "a new sentence can be rejected without the edit beside it" with scenarios {
+  check_spelled(
+    "--reject 1",
+    "The board of the firm met in May.\n",
+    "The new board of the firm is small. The board of the firm first met in May.\n",
+    "The board of the firm first met in May.\n",
+    "0 words deleted, 9",
+  )
+}
+
 test "the result has no escapes" with scenarios {
   check_spelled(
     "--accept 3,1-1,3",

@@ -234,6 +234,57 @@ test "whatever else is edited, an unchanged sentence is matched with itself" (se
   }
 }
 
+fn Report.of(sentences: [Text]) -> Report {
+  var report = Report {}
+  for sentence in sentences { report.add(sentence) }
+  report
+}
+
+// Inserts, deletes or replaces one word, and leaves it a sentence.
+fn with_edited_word(sentence: Str, edit rng: random.Rng) -> Text {
+  var words = word_list(sentence).map(word => word.utf8_lossy())
+  at = rng.below(words.size)
+  new: Text = ["dog", "old", "new"][rng.below(3)]
+  if at == 0 {
+    words[at] = if words[at] == "A" { "The" } else { "A" }
+  } else if at == words.size - 1 and rng.below(2) == 0 {
+    words[at] = if words[at] == "ran." { "sat." } else { "ran." }
+  } else if at == words.size - 1 or rng.below(3) == 0 {
+    words.insert(at, new)
+  } else if rng.below(2) == 0 {
+    words[at] = new
+  } else {
+    _ = words.remove(at)
+  }
+
+  words.join(" ") + " "
+}
+
+// The old comparer says whether a sentence could be marked whole, by keeping as much without it.
+fn can_mark_whole(short: Report, long: [Text], at: Size) -> Bool {
+  without = Report.of(long[..at] + long[at + 1..])
+  OldComparer.compare(short.text, without.text).deleted.size
+    == OldComparer.compare(short.text, Report.of(long).text).deleted.size
+}
+
+test "beside an edited word, a sentence is marked whole if that changes no more words" (seed: u64) {
+  var rng = random.new(seed)
+  for _ in 0..20 {
+    var sentences = List.filled_by(1 + rng.below(4), _ => any_sentence(edit rng))
+    short = Report.of(sentences)
+    at = rng.below(sentences.size)
+    sentences[at] = with_edited_word(sentences[at], edit rng)
+    sentences.insert(at + rng.below(2), any_sentence(edit rng))
+    long = Report.of(sentences)
+
+    if can_mark_whole(short, sentences, at) or can_mark_whole(short, sentences, at + 1) {
+      for kept in [unmarked_words(short, long).after, unmarked_words(long, short).before] {
+        expect long.sentences.any(sentence => kept_count(kept, sentence) == 0)
+      }
+    }
+  }
+}
+
 test "with only words marked, the first draft's words stay apart" {
   expect marked("We won.\nIt is done.", "We won. Rent rose. It is done.", :words_only)
     == `We won. {+Rent rose. +}It is done.`

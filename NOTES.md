@@ -45,6 +45,9 @@ None.
   abbreviation that's listed in src/boundaries.stet. Some, such as `No.`, only count before a number.
 - Edits that can slide into each other are joined, but a whole sentence is split off from an edit to
   the sentence beside it. What's left then goes to the nearest place where it's whole sentences, if any.
+- Other words are kept in place of a sentence's, from the edited sentences on either side of it, if
+  that keeps as many and marks more sentences whole. If either of two sentences could be the new one,
+  it's the one that leaves a single word edited.
 - An unchanged sentence or heading is kept in one piece if the other draft has it whole, and no other
   kept word is in the way. That comes before the rules above. So if a draft only gains or only loses
   sentences, every mark that has words holds whole ones.

@@ -20,6 +20,9 @@ whole sentences or phrases.
   which helps if lines were rewrapped. The first draft's words can still be read back, but not its
   spacing. But where rejecting a changed word would then lose or invent a paragraph break, that place
   is marked just as it is without the option, even if one mark is only spacing.
+- If a sentence is added or cut and its neighbor is edited, a whole sentence is marked whenever that
+  changes no more words. It may not be if the sentence and its edited neighbors have over 5,000 words,
+  or the passage in their place in the other draft has.
 - Where a draft's own text would spell a mark, a backslash goes between the two characters, as in
   `[\-1, 1]`. A draft's own backslashes are doubled. Marks don't nest, so read them from left to right:
   `[-x[-]` deletes `x[`.
@@ -140,8 +143,9 @@ counts are checked against the old table.
 - That the old comparer finds the fewest edits too, and so agrees. That's tried on every pair of short
   word lists, and on random ones. Longer drafts are counted again by a third method, in test/.
 - Where edits land. On drawn drafts, an unchanged sentence or heading is matched with its copy, and no
-  sentence is partly marked if a draft only gains or only loses sentences. On drawn runs, sliding makes
-  an edit whole sentences if it can. Replacements and weaker breaks are tested by examples.
+  sentence is partly marked if a draft only gains or only loses sentences. Beside an edited word, a
+  sentence is marked whole if it can be. On drawn runs, sliding makes an edit whole sentences if it can.
+  Replacements and weaker breaks are tested by examples.
 - That a leading byte-order mark moves no edit, on drawn drafts.
 - Finding where sentences end, on drawn English text with quotes, abbreviations, footnotes and lists.
 - That with `--words-only`, rejecting brings back the first draft's paragraph breaks at the changed

@@ -1,10 +1,11 @@
 // Compares two drafts, from their words to the edits.
-import ./alignment { Alignment, changed_gaps, is_selection }
+import ./alignment { Alignment }
 import ./boundaries { boundaries }
 import ./draft { Draft, word_ids }
 import ./edits { Marking, Piece, lines_up, text_without, words_in }
 import ./myers
-import ./slide { Prose, keeps_same_words, reunite, reunite_torn, slide, unchanged_sentences }
+import ./slide { Prose, place_edits, reunite_torn, unchanged_sentences }
+import ./untangle { untangle }
 import ./words { words_of }
 
 // How many words a method deletes and inserts.
@@ -48,10 +49,11 @@ pub fn compare(before: Draft, after: Draft, marking: Marking) -> Comparison {
   second = Prose { words: after_ids, boundaries: after_boundaries }
   place_edits(first, edit alignment.before, second, alignment.after)
   place_edits(second, edit alignment.after, first, alignment.before)
+  reunite_both(first, second, edit alignment)
 
-  // Placing either draft's edits can tear a sentence, or make room for one that was torn.
-  reunite_torn(first, edit alignment.before, unchanged_sentences(second, alignment.after))
-  reunite_torn(second, edit alignment.after, unchanged_sentences(first, alignment.before))
+  untangle(first, edit alignment.before, second, edit alignment.after)
+  untangle(second, edit alignment.after, first, edit alignment.before)
+  reunite_both(first, second, edit alignment)
 
   kept = alignment.before.size
   Comparison {
@@ -60,11 +62,12 @@ pub fn compare(before: Draft, after: Draft, marking: Marking) -> Comparison {
   }
 }
 
-// Moves one draft's changed words to where they read best beside the other's.
-fn place_edits(prose: Prose, edit kept: [Size], other: Prose, other_kept: [Size]) {
-  proved require is_selection(kept, prose.words.size)
-  claim keeps_same_words(prose.words, old kept, kept)
+// Moving either draft's edits can tear a sentence, or make room for one that was torn.
+fn reunite_both(first: Prose, second: Prose, edit alignment: Alignment) {
+  proved require alignment.is_valid(first.words, second.words)
+  claim alignment.is_valid(first.words, second.words)
+  claim alignment.before.size == old alignment.before.size
 
-  reunite(prose, edit kept, unchanged_sentences(other, other_kept))
-  slide(prose, edit kept, changed_gaps(other_kept, other.words.size))
+  reunite_torn(first, edit alignment.before, unchanged_sentences(second, alignment.after))
+  reunite_torn(second, edit alignment.after, unchanged_sentences(first, alignment.before))
 }

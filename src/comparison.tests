@@ -76,6 +76,23 @@ test "even if that keeps other words than the search did" {
   ) == "[-The new board of the firm is small. -]The board of the firm [-first -]met in May.\n"
 }
 
+test "or the search kept all of the new sentence, as the end of the old one" {
+  expect marked("He said We won.", "He said We nearly won. We won.")
+    == `He said We {+nearly +}won.{+ We won.+}`
+}
+
+test "if either of two sentences could be the new one, it's the one that leaves a single word" {
+  expect marked("Rent is due in May.", "Rent is due by May. Rent is due for the flat in June.")
+    == `Rent is due [-in-]{+by+} May.{+ Rent is due for the flat in June.+}`
+}
+
+test "the two may have 5,000 words in all" {
+  (count, is_split) = each((4990, true), (4991, false))
+  new = "The lease ends {"very ".repeat(count)}in June."
+  markup = marked("Rent is due in May.", "Rent is due by May. {new}")
+  expect (markup == "Rent is due [-in-]\{+by+} May.\{+ {new}+}") == is_split
+}
+
 test "what's left after that still goes where it's whole sentences" {
   expect marked("No No.\n\nNo.", "No No Yes\n\nNo. No No.\n\nNo. No.")
     == "\{+No No Yes\n\nNo. +}No No.\n\nNo.\{+ No.+}"

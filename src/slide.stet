@@ -3,18 +3,31 @@
 //
 // Every move keeps a word at another place where the draft has that same word. The kept positions
 // are passed as a slice, which can't grow or shrink, so no move can change how many are kept.
-import ./alignment { Run, is_selection, run_in_gap }
+import ./alignment { Run, changed_gaps, is_selection, run_in_gap }
 import ./boundaries { Boundary }
 import ./draft { WordId }
 
 // A draft as this module sees it. `boundaries[i]` comes before `words[i]`.
 pub data Prose { words: [WordId], boundaries: [Boundary] } where boundaries.size == words.size + 1
 
+pub fn Prose.part(self, run: Run) -> Prose {
+  Prose { words: @words[run.first..run.next], boundaries: @boundaries[run.first..run.next + 1] }
+}
+
 // `now` selects the same words as `was`, in the same order, and so just as many.
 pub spec fn keeps_same_words(words: [WordId], was: [Size], now: [Size]) -> Bool {
   now.size == was.size
     and is_selection(now, words.size)
     and every k in 0..now.size { words[now[k]] == words[was[k]] }
+}
+
+// Moves one draft's changed words to where they read best beside the other's.
+pub fn place_edits(prose: Prose, edit kept: [Size], other: Prose, other_kept: [Size]) {
+  proved require is_selection(kept, prose.words.size)
+  claim keeps_same_words(prose.words, old kept, kept)
+
+  reunite(prose, edit kept, unchanged_sentences(other, other_kept))
+  slide(prose, edit kept, changed_gaps(other_kept, other.words.size))
 }
 
 // The draft's sentences that have no changed word, each as a range of indexes into `kept`.
@@ -39,7 +52,7 @@ pub fn unchanged_sentences(prose: Prose, kept: [Size]) -> List<Run> {
 // is there too. This turns `It {+rained. Work +}is done.{+ It is done. Go.+}` into
 // `{+It rained. Work is done. +}It is done.{+ Go.+}`. `sentences` are the other draft's unchanged
 // ones.
-pub fn reunite(prose: Prose, edit kept: [Size], sentences: [Run]) {
+fn reunite(prose: Prose, edit kept: [Size], sentences: [Run]) {
   proved require is_selection(kept, prose.words.size)
   claim keeps_same_words(prose.words, old kept, kept)
 
@@ -66,16 +79,17 @@ pub fn reunite_torn(prose: Prose, edit kept: [Size], sentences: [Run]) {
   proved require is_selection(kept, prose.words.size)
   claim keeps_same_words(prose.words, old kept, kept)
 
-  torn = sentences.filter(sentence => {
-    place = Run { first: kept[sentence.first], next: kept[sentence.next - 1] + 1 }
-    place.size() > sentence.size() or not prose.is_whole_sentences(place)
-  })
+  reunite(prose, edit kept, sentences.filter(sentence => prose.is_torn(kept, sentence)))
+}
 
-  reunite(prose, edit kept, torn)
+// Whether the words of the other draft's unchanged sentence are anything but whole sentences here.
+pub fn Prose.is_torn(self, kept: [Size], sentence: Run) -> Bool {
+  place = Run { first: kept[sentence.first], next: kept[sentence.next - 1] + 1 }
+  place.size() > sentence.size() or not @is_whole_sentences(place)
 }
 
 // The positions that some kept words can take, without passing any others.
-fn Prose.room(self, kept: [Size], indexes: Run) -> Run {
+pub fn Prose.room(self, kept: [Size], indexes: Run) -> Run {
   Run { first: @run(kept, indexes.first).first, next: @run(kept, indexes.next).next }
 }
 
@@ -91,7 +105,7 @@ fn keep_sentence_at(prose: Prose, edit kept: [Size], sentence: Run, position: Si
 
 // Moves one draft's changed words. `is_changed_opposite` says which gaps have a change in the
 // other.
-pub fn slide(prose: Prose, edit kept: [Size], is_changed_opposite: [Bool]) {
+fn slide(prose: Prose, edit kept: [Size], is_changed_opposite: [Bool]) {
   proved require is_selection(kept, prose.words.size)
   claim keeps_same_words(prose.words, old kept, kept)
 
@@ -253,15 +267,15 @@ fn Prose.rating(self, run: Run, is_replacement: Bool) -> Rating {
   }
 }
 
-fn Prose.is_whole_sentences(self, run: Run) -> Bool {
+pub fn Prose.is_whole_sentences(self, run: Run) -> Bool {
   @starts_sentence(run.first) and @starts_sentence(run.next)
 }
 
-fn Prose.starts_sentence(self, position: Size) -> Bool {
+pub fn Prose.starts_sentence(self, position: Size) -> Bool {
   @boundaries[position] is :sentence | :paragraph
 }
 
-fn Prose.run(self, kept: [Size], gap: Size) -> Run { run_in_gap(kept, gap, @words.size) }
+pub fn Prose.run(self, kept: [Size], gap: Size) -> Run { run_in_gap(kept, gap, @words.size) }
 
 // If a run starts with the word that follows it, keeps that first one instead, which moves the run
 // into the next gap.

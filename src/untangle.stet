@@ -1,0 +1,131 @@
+// Splits a new or cut sentence from an edit beside it, where that takes keeping other words than
+// the search did. This turns `Rent is due {+by May. The lease ends +}in [-May.-]{+June.+}` into
+// `Rent is due [-in-]{+by+} May.{+ The lease ends in June.+}`
+//
+// Each partly marked sentence is compared again, with its edited neighbors, as if none of its own
+// words matched. That's only taken if it keeps just as many words.
+import ./alignment { Alignment, Run, are_matched }
+import ./draft { WordId }
+import ./myers
+import ./slide { Prose, place_edits }
+
+// A longer passage is left as it is, since comparing it again could take longer than the search
+// did.
+const max_passage_words = 5000
+
+// Marks sentences of `prose` whole.
+pub fn untangle(prose: Prose, edit kept: [Size], other: Prose, edit other_kept: [Size]) {
+  proved require are_matched(prose.words, kept, other.words, other_kept)
+  claim are_matched(prose.words, kept, other.words, other_kept)
+
+  sentences = sentences_of(prose)
+  for at, sentence in sentences {
+    indexes = kept_in(kept, sentence)
+    if indexes.size() == 0 { continue }
+    if indexes.size() == sentence.size() and not other.is_torn(other_kept, indexes) { continue }
+
+    var passage = copy sentence
+    if sentences.get(at - 1) is some(earlier) and changed_count(kept, earlier) > 0 {
+      passage.first = earlier.first
+    }
+
+    if sentences.get(at + 1) is some(later) and changed_count(kept, later) > 0 {
+      passage.next = later.next
+    }
+
+    if changed_count(kept, passage) >= sentence.size() {
+      mark_whole(prose, edit kept, other, edit other_kept, sentence, passage)
+    }
+  }
+}
+
+// Keeps other words of the passage in place of the sentence's, if there are any and that reads
+// better.
+fn mark_whole(
+  prose: Prose,
+  edit kept: [Size],
+  other: Prose,
+  edit other_kept: [Size],
+  sentence: Run,
+  passage: Run,
+) {
+  proved require are_matched(prose.words, kept, other.words, other_kept)
+  claim are_matched(prose.words, kept, other.words, other_kept)
+
+  indexes = kept_in(kept, passage)
+  opposite = other.room(other_kept, indexes)
+  if max(passage.size(), opposite.size()) > max_passage_words { return }
+
+  theirs = other.part(opposite)
+  unmatched: WordId = (theirs.words.max() else 0) + 1
+  words = List.filled_by(passage.size(), at => {
+    position = passage.first + at
+    if sentence.first <= position < sentence.next { unmatched } else { prose.words[position] }
+  })
+
+  var found = myers.align(words, theirs.words)
+  if found.before.size != indexes.size() { return }
+
+  ours = Prose { words, boundaries: prose.part(passage).boundaries }
+  place_edits(ours, edit found.before, theirs, found.after)
+  place_edits(theirs, edit found.after, ours, found.before)
+
+  current = Alignment {
+    before: kept[indexes.first..indexes.next].map(position => position - passage.first),
+    after: other_kept[indexes.first..indexes.next].map(position => position - opposite.first),
+  }
+
+  if clarity(ours, theirs, found) <= clarity(ours, theirs, current) { return }
+
+  for i in 0..indexes.size() {
+    kept[indexes.first + i] = passage.first + found.before[i]
+    other_kept[indexes.first + i] = opposite.first + found.after[i]
+  }
+}
+
+// How well a passage reads. An earlier field outweighs the later one, which tells a new sentence
+// from its edited neighbor if either could be marked whole.
+data Clarity { marked_sentences: Size, is_rest_one_word: Bool }
+
+Clarity is Ordered
+
+fn clarity(ours: Prose, theirs: Prose, alignment: Alignment) -> Clarity {
+  Clarity {
+    marked_sentences: marked_sentences(ours, alignment.before)
+      + marked_sentences(theirs, alignment.after),
+    is_rest_one_word: loose_words(ours, alignment.before) <= 1
+      and loose_words(theirs, alignment.after) <= 1,
+  }
+}
+
+fn marked_sentences(prose: Prose, kept: [Size]) -> Size {
+  sentences_of(prose).count(sentence => kept_in(kept, sentence).size() == 0)
+}
+
+// How many words are in the runs that aren't whole sentences.
+fn loose_words(prose: Prose, kept: [Size]) -> Int {
+  runs = List.filled_by(kept.size + 1, gap => prose.run(kept, gap))
+  runs.sum(run => if prose.is_whole_sentences(run) { 0 } else { run.size() })
+}
+
+// This leaves out a sentence that's cut off at either end.
+fn sentences_of(prose: Prose) -> List<Run> {
+  var sentences = List<Run>(), first: Size? = none
+  for position in 0..prose.words.size + 1 {
+    if not prose.starts_sentence(position) { continue }
+    if first is some(start) { sentences.push(Run { first: start, next: position }) }
+    first = position
+  }
+
+  sentences
+}
+
+// The kept words among these, as a range of indexes into `kept`.
+fn kept_in(kept: [Size], words: Run) -> Run {
+  Run {
+    first: kept.partition_point(position => position < words.first),
+    next: kept.partition_point(position => position < words.next),
+  }
+}
+
+fn changed_count(kept: [Size], words: Run) -> Int { words.size() - kept_in(kept, words).size() }

@@ -222,6 +222,28 @@ test "it lists changes of spacing, and escapes the drafts' own text" with scenar
   )
 }
 
+const first_bill = "We pay 10 now\x7f and it is due in May.\n"
+const second_bill = "We pay 99 now\x7f and it is due in \x1b7\x1b[1A\x1b[2K\x1b8June.\n"
+
+test "it spells out control bytes, so that they can't erase a line" with scenarios {
+  list = as_lines([
+    `1. line 1 (was 1): We pay [-10-]{+99+} now\x7f and it is due`,
+    `2. line 1 (was 1): and it is due in [-May.-]{+\x1b7\x1b[1A\x1b[2K\x1b8June.+}`,
+  ])
+  check_spelled("--list", first_bill, second_bill, list, "2 words deleted, 2")
+}
+
+test "the marked-up text and the resulting draft keep those bytes" with scenarios {
+  (flags, output) = each(
+    (
+      "",
+      "We pay [-10-]\{+99+} now\x7f and it is due in [-May.-]\{+\x1b7\x1b[1A\x1b[2K\x1b8June.+}\n",
+    ),
+    ("--accept 1-2", second_bill),
+  )
+  check_spelled(flags, first_bill, second_bill, output, "2 words deleted, 2")
+}
+
 test "with --words-only, it still has the first draft's own lines" with scenarios {
   barn = as_lines([
     `1. line 1 (was 3): The dog ran to the[-\nold-]{+ new+} barn and slept there until`,

@@ -6,20 +6,22 @@ import ./changes { Changes, change_count, count_grows, group_start }
 import ./draft { Draft }
 import ./edits { Change, Piece }
 import ./markup {
-  ListReading, ListedMark, add_on_one_line, as_listed, is_in_line, read_list, reads_digits,
-  reads_plain_text,
+  ListReading, ListedMark, add_on_one_line, as_listed, has_no_control_bytes, is_in_line, read_list,
+  reads_digits, reads_plain_text,
 }
 import ./words { first_words, last_words, word_count }
 
 const context_words = 5
 
 // There's a line for each change. Its marks are all on that line, under its number, and no others.
+// Those lines' ends are the only ASCII control bytes.
 pub spec fn hides_nothing(list: [u8], changes: Changes) -> Bool {
   bom_count = Int(changes.bom is some(:deleted | :inserted))
-  read_list(list) == ListReading {
-    lines: bom_count + change_count(changes.pieces),
-    marks: numbered_marks(changes.pieces, bom_count),
-  }
+  has_no_control_bytes(list)
+    and read_list(list) == ListReading {
+      lines: bom_count + change_count(changes.pieces),
+      marks: numbered_marks(changes.pieces, bom_count),
+    }
 }
 
 spec fn numbered_marks(pieces: [Piece], bom_count: Int) -> [ListedMark] {
@@ -41,6 +43,7 @@ pub fn listed(changes: Changes, before: Draft, after: Draft) -> List<u8> {
   old_lines = line_numbers(changes, before, :deleted)
   new_lines = line_numbers(changes, after, :inserted)
   for at, group in changes.groups {
+    invariant has_no_control_bytes(out)
     invariant read_list(out) == ListReading {
       lines: bom_count + at,
       marks: numbered_marks(changes.pieces[..group_start(changes.groups, at)], bom_count),
@@ -53,7 +56,7 @@ pub fn listed(changes: Changes, before: Draft, after: Draft) -> List<u8> {
     start_line(edit out, changes.number(at), "line {new_lines[at]} (was {old_lines[at]}): ")
     add_on_one_line(edit out, Piece { change: :kept, text: last_words(leading, context_words) })
     for i in group.first..group.next {
-      invariant is_in_line(out, :kept)
+      invariant is_in_line(out, :kept) and has_no_control_bytes(out)
       invariant read_list(out).has_found(
         bom_count + at,
         signed_decimal(bom_count + at + 1),
@@ -79,7 +82,8 @@ fn start_line(edit out: List<u8>, number: Int, heading: Str) {
   proved require read_list(out)
     == ListReading { lines: read_list(out).lines, marks: read_list(out).marks }
   proved require number >= 0 and every byte in heading.bytes { byte is not '\\' | '\n' | '[' | '{' }
-  claim is_in_line(out, :kept)
+  proved require has_no_control_bytes(out) and has_no_control_bytes(heading.bytes)
+  claim is_in_line(out, :kept) and has_no_control_bytes(out)
   claim read_list(out).has_found(start.lines, signed_decimal(number), start.marks)
 
   proof reads_digits(out, signed_decimal(number))

@@ -142,12 +142,18 @@ spec fn unescaped(byte: u8) -> u8 {
   }
 }
 
+// There's no ASCII control byte but LF.
+pub spec fn has_no_control_bytes(list: [u8]) -> Bool {
+  every byte in list { byte == '\n' or (byte >= 0x20 and byte != 0x7f) }
+}
+
 // Writes a piece as `marked_up` does, but with no line break. Unmarked white space becomes one
 // space, even if it began in an earlier piece, and marked white space is spelled out.
 pub fn add_on_one_line(edit out: List<u8>, piece: Piece) {
   spec start = read_list(old out)
   proved require is_in_line(out, :kept)
   claim is_in_line(out, :kept)
+  claim if has_no_control_bytes(old out) { has_no_control_bytes(out) }
   claim read_list(out)
     .has_found(start.lines, start.number, start.marks + as_listed(piece, start.number))
 

@@ -19,7 +19,8 @@ None.
    byte for byte, or with `--words-only` its words.
 10. Whatever I pick, each number means the change that the list shows under it. That change is taken or
     undone whole, and no word is lost, split or run into another.
-11. The list hides nothing: every mark of the comparison is in exactly one of its lines.
+11. The list hides nothing: every mark of the comparison is in exactly one of its lines, and can be
+    read back from it exactly. It has no ASCII control byte but its own line ends.
 12. No draft's file is altered. If `--output` names one, even by another spelling, a symbolic link or a
     hard link, the run is refused with exit code 2.
 13. What `--output` saves is, byte for byte, what the same command would print without it.

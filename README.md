@@ -59,6 +59,9 @@ made, and `--accept NUMBERS` with just those made. Give only one of the three.
   after the change's start, or else of its last word, or else 1. Lines end at LF, CR LF or CR.
 - An excerpt has up to five unmarked words on each side, with one space for each run of white space.
   Inside a mark, white space other than a space is written `\n`, `\r`, `\t`, `\v` or `\f`.
+- Anywhere in the list, each other byte from 01 to 1F, and 7F, is written as `\x` and two lowercase hex
+  digits, such as `\x1b`, so that a terminal won't act on it. Bytes from 80 up stay as they are, even
+  Unicode's control characters. So do all control bytes in the marked-up text and in resulting drafts.
 - NUMBERS is numbers and ranges joined by commas, such as `7,2-4`, in any order. If one is past the
   last change, you're only told how many there are.
 - The result is plain text. With `--words-only`, its unmarked spacing and its leading byte-order mark
@@ -110,6 +113,7 @@ Deciding on changes:
   line, once, in order and byte for byte, and the list has no other marks. A marked byte-order mark
   counts as change 1. What its line says, and the other lines' line numbers and unmarked words, are only
   tested.
+- The list has no ASCII control byte but its own line ends.
 - `--accept` and `--reject` go by the list's numbers, given the same drafts and the same choice of
   `--words-only`. The result is the unmarked text, what each accepted change inserts and what each
   rejected one deletes. No word of those is lost, split or run into another.

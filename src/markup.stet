@@ -97,7 +97,7 @@ pub spec data ListReading {
   inside: Change = :kept,
   text: [u8] = [],     // Of the mark that's open.
   previous: u8 = ' ',  // The byte before, if a mark could start or end with it.
-  is_escaped: Bool = false,
+  escape: [u8] = [],   // The backslash and what follows it, until the escape is complete.
 }
 
 // How to read the list, a byte at a time. A mark is only found if it's all on one line.
@@ -112,12 +112,13 @@ spec fn ListReading.after(self, byte: u8) -> ListReading {
     return ListReading { ..self, number: @number + [byte] }
   }
 
-  next = ListReading { ..self, is_in_number: false, previous: ' ', is_escaped: false }
-  if @is_escaped {
-    return ListReading { ..next, text: @text + [unescaped(byte)] }
-  }
+  next = ListReading { ..self, is_in_number: false, previous: ' ', escape: [] }
+  if @escape.size > 0 or byte == '\\' {
+    spelled = unescaped(@escape + [byte])
+      else return ListReading { ..next, escape: @escape + [byte] }
 
-  if byte == '\\' { return ListReading { ..next, is_escaped: true } }
+    return ListReading { ..next, text: @text + [spelled] }
+  }
 
   inside = after_mark(@inside, @previous, byte)
     else return ListReading { ..next, text: @text + [byte], previous: byte }
@@ -131,14 +132,25 @@ spec fn ListReading.after(self, byte: u8) -> ListReading {
   }
 }
 
-spec fn unescaped(byte: u8) -> u8 {
-  match byte {
-    'n' => 10
-    'r' => 13
-    't' => 9
-    'v' => 11
-    'f' => 12
-    else => byte
+// The byte that an escape stands for. It's none if that isn't a whole escape.
+spec fn unescaped(escape: [u8]) -> u8? {
+  match escape {
+    [_, 'n'] => 10
+    [_, 'r'] => 13
+    [_, 't'] => 9
+    [_, 'v'] => 11
+    [_, 'f'] => 12
+    [_, 'x', high, low] => u8.of(16 * (try hex_value(high)) + (try hex_value(low)))
+    [_, byte] if byte != 'x' => byte
+    else => none
+  }
+}
+
+spec fn hex_value(digit: u8) -> Int? {
+  match digit {
+    '0'..='9' => Int(digit) - '0'
+    'a'..='f' => Int(digit) - 'a' + 10
+    else => none
   }
 }
 
@@ -148,7 +160,8 @@ pub spec fn has_no_control_bytes(list: [u8]) -> Bool {
 }
 
 // Writes a piece as `marked_up` does, but with no line break. Unmarked white space becomes one
-// space, even if it began in an earlier piece, and marked white space is spelled out.
+// space, even if it began in an earlier piece, and marked white space is spelled out. So are other
+// control bytes, marked or not, since a terminal would act on them.
 pub fn add_on_one_line(edit out: List<u8>, piece: Piece) {
   spec start = read_list(old out)
   proved require is_in_line(out, :kept)
@@ -163,7 +176,7 @@ pub fn add_on_one_line(edit out: List<u8>, piece: Piece) {
       invariant read_list(out).has_found(start.lines, start.number, start.marks)
 
       if not is_spacing(byte) {
-        add_escaped(edit out, [byte])
+        add_visibly(edit out, byte)
       } else if out.last() != ' ' {
         out.push(' ')
       }
@@ -182,12 +195,33 @@ pub fn add_on_one_line(edit out: List<u8>, piece: Piece) {
     if escape_letter(byte) is some(letter) {
       out.extend(['\\', letter])
     } else {
-      add_escaped(edit out, [byte])
+      add_visibly(edit out, byte)
     }
   }
 
   proof reads_pair(out, around.close)
   out.extend(around.close)
+}
+
+const hex_digits = "0123456789abcdef"
+
+fn add_visibly(edit out: List<u8>, byte: u8) {
+  spec start = read_list(old out)
+  proved require is_in_line(out, read_list(out).inside)
+  claim is_in_line(out, start.inside) and read_list(out).text == start.text + [byte]
+  claim read_list(out).has_found(start.lines, start.number, start.marks)
+  claim if has_no_control_bytes(old out) { has_no_control_bytes(out) }
+
+  if byte < ' ' or byte == '\x7f' {
+    proof reads_pair(out, ['\\', 'x'])
+    out.extend(['\\', 'x'])
+    digits = [hex_digits[byte / 16], hex_digits[byte % 16]]
+    proof reads_pair(out, digits)
+    out.extend(digits)
+  } else {
+    proof reads_pair(out, ['\\', byte])
+    add_escaped(edit out, [byte])
+  }
 }
 
 table escape_letter(byte: u8) -> u8? {

@@ -34,6 +34,25 @@ test on_one_line {
   "[-1, 1] [\n- ", "]-]", `}+` => `[\-1, 1] [ - [-\]-\]-]{+\}++}`
 }
 
+test "every other control byte is written in hex, marked or not, and no other byte is" {
+  for code in 1..256 {
+    byte = u8(code)
+    if is_spacing(byte) or byte == '\\' { continue }
+
+    var out = List<u8>()
+    for change in Change.all {
+      add_on_one_line(edit out, Piece { change, text: ['a', byte, 'a'] })
+    }
+
+    written: List<u8> = if code < 32 or code == 127 { concat([`\x`, code.hex(2)]) } else { [byte] }
+    expect out == concat(["a", written, "a[-a", written, `a-]{+a`, written, `a+}`])
+  }
+}
+
+test "a draft's own spelling of such a byte is told apart from it" {
+  expect on_one_line(`\x1b`, "\\\x1b", "\x1b[-") == `\\x1b[-\\\x1b-]{+\x1b[\-+}`
+}
+
 test "white space that's in two pieces is still one space" {
   var out = List<u8>()
   for text in ["a \n", "\t b"] { add_on_one_line(edit out, Piece { change: :kept, text }) }

@@ -60,12 +60,13 @@ class Model:
         words = [found.start() for found in re.finditer(rb"\S+", self.parts[first - 1])][-5:]
         leading = self.parts[first - 1][words[0] :] if words else b""
         trailing = re.match(rb"(\s*\S+){0,5}", self.parts[last + 1])[0]
-        return b"".join(
+        excerpt = b"".join(
             re.sub(rb"[\t-\r]", lambda found: SPELLINGS[found[0]], part)
             if at % 2
             else re.sub(rb"\s+", b" ", part)
             for at, part in enumerate([leading, *self.parts[first : last + 1], trailing])
         )
+        return re.sub(rb"[\x01-\x1f\x7f]", lambda found: rb"\x%02x" % ord(found[0]), excerpt)
 
     def lines(self, file, other_opening):
         lines, words, done = word_lines(file), 0, 0
@@ -142,6 +143,7 @@ def check(before, after, words_only):
 
 rng = random.Random(1)
 WORDS = rb"The dog ran. a b so, [ ] - + { } [-1 -] {+} \ \n".split() + [BOM, BOM + b"a", b"\xa3"]
+WORDS += [b"\x1b[2K", b"a\x01\x7f", b"\\\x1f", rb"\x1b", b"\x9b"]
 SPACES = [b" "] * 8 + [b"  ", b"\n", b"\r\n", b"\r", b"\n\n", b" \n ", b"\t", b"\v", b"\f"]
 
 

@@ -6,7 +6,7 @@ pub spec fn is_in_line(list: [u8], inside: Change) -> Bool {
   reading = read_list(list)
   reading.inside == inside
     and not reading.is_in_number
-    and not reading.is_escaped
+    and reading.escape.size == 0
     and (reading.previous == ' ' or list.last() == reading.previous)
 }
 
@@ -33,7 +33,7 @@ pub proof fn reads_digits(list: [u8], digits: [u8]) {
 
 pub proof fn reads_plain_text(list: [u8], text: [u8]) {
   require text.first() == '.', every byte in text { byte is not '\\' | '\n' | '[' | '{' }
-  require read_list(list).inside == :kept, not read_list(list).is_escaped
+  require read_list(list).inside == :kept, read_list(list).escape.size == 0
 
   spec start = read_list(list)
   claim is_in_line(list + text, :kept)

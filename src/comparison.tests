@@ -38,6 +38,19 @@ test "and one with abbreviations, footnotes, list numbers or carriage returns" {
   expect marked(start + last, start + new + last) == "{start}\{+{new}+}{last}"
 }
 
+test "and one that ends in a unit, a range of footnotes or a German quote" {
+  parts = [
+    ("Reads took 2 ms. ", "The writes took 5 ms. ", "The test passed.\n\n"),
+    ("Costs rose.[1–3] ", "A bird flew.[5–7] ", "A dog ran.\n\n"),
+    ("„Es ist spät.“ ", "Der Mann rief: „Halt!“ ", "Der Hund lief.\n\n"),
+    ("»Komm her.« ", "Die Frau sagte: »Nein!« ", "Die Katze schlief.\n"),
+  ]
+  before = parts.map(((start, _, last)) => "{start}{last}").join("")
+  after = parts.map(((start, new, last)) => "{start}{new}{last}").join("")
+  expect marked(before, after)
+    == parts.map(((start, new, last)) => "{start}\{+{new}+}{last}").join("")
+}
+
 test "a clause, a list's item or a paragraph is marked whole" {
   expect marked("Yes, we saw, we won.", "Yes, we came, we saw, we won.")
     == `Yes, {+we came, +}we saw, we won.`

@@ -17,8 +17,19 @@ test first_boundary {
   "(e.g. Paris)"    => :word
   "J. Smith"        => :word
   `") The`          => :word
+  "rose.[1—3] The"  => :word
   "Title\n\nThe"    => :paragraph
   "end.\r\n \r\nso" => :paragraph
+}
+
+fn ends_sentence(text: Str) -> Bool { first_boundary(text) == :sentence }
+
+test "an abbreviation that's listed with a capital needs a number after it in lower case" {
+  for listed in abbreviations {
+    expect not ends_sentence("{listed} The") and not ends_sentence("{listed.upper_ascii()} The")
+    expect not ends_sentence("{listed.lower_ascii()} 3")
+    expect ends_sentence("{listed.lower_ascii()} The") == (listed[0] is 'A'..='Z')
+  }
 }
 
 test "a draft starts and ends with a paragraph's boundary" {
@@ -35,6 +46,7 @@ test line_ends {
 const phrases: List<Text> = [
   "the dog", "so, we", "etc. and", "1.5 times", "Dr. Jones", "Gen. Smith", "Sen. Lee", "J. Smith",
   "J.R.R. Tolkien", "U.S. Army", "e.g. Paris", "Fig. A", "No. 5", "vol. 2", "Sept. 11", "a[1] B",
+  "fig. 3", "MS. Jones", "DR. Lee", "cf. Smith", "pp. X", "rose.[1, 2] B", "rose.1 B",
 ]
 
 const brackets: List<(Text, Text)> = [
@@ -44,6 +56,11 @@ const brackets: List<(Text, Text)> = [
   ("“", "”"),
   ("‘", "’"),
   ("«", "»"),
+  ("‹", "›"),
+  ("„", "“"),
+  ("‚", "‘"),
+  ("»", "«"),
+  ("›", "‹"),
   ("(", ")"),
   ("[", "]"),
   ("**", "**"),
@@ -51,8 +68,13 @@ const brackets: List<(Text, Text)> = [
   (`("`, `")`),
 ]
 
-const last_words: List<Text> = ["ran.", "No.", "2020.", "12.", "example.org.", "why?", "go!", "so…"]
-const footnotes: List<Text> = ["", "", "[1]", "[^12]", "[1][2]", "[3,4]", "[5-7]", "²", "¹⁰"]
+const last_words: List<Text> = [
+  "ran.", "No.", "2020.", "12.", "example.org.", "why?", "go!", "so…", "ms.", "fig.",
+]
+
+const footnotes: List<Text> = [
+  "", "", "[1]", "[^12]", "[1][2]", "[3,4]", "[5-7]", "[5–7]", "[1–3,5–7]", "²", "¹⁰",
+]
 
 fn one_of(choices: [Text], edit rng: random.Rng) -> Text { choices[rng.below(choices.size)] }
 

@@ -44,6 +44,9 @@ None.
   footnote numbers. Lines may end in LF, CR LF or CR. It doesn't end before a word that starts with a to
   z, nor at initials (`J.`, `U.S.`), a list's number (one or two digits that start a line) or an English
   abbreviation that's listed in src/boundaries.stet. Some, such as `No.`, only count before a number.
+  So does one that's listed with a capital but written all in lower case, as in `fig. 3`.
+- A footnote in brackets holds digits, commas, hyphens, en dashes and `^`. After the punctuation, `“`,
+  `‘`, `«`, `‹` and `›` close a quote too. An abbreviation is still one inside any of those quotes.
 - Edits that can slide into each other are joined, but a whole sentence is split off from an edit to
   the sentence beside it. What's left then goes to the nearest place where it's whole sentences, if any.
 - Other words are kept in place of a sentence's, from the edited sentences on either side of it, if

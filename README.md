@@ -23,6 +23,8 @@ whole sentences or phrases.
 - If a sentence is added or cut and its neighbor is edited, a whole sentence is marked whenever that
   changes no more words. It may not be if the sentence and its edited neighbors have over 5,000 words,
   or the passage in their place in the other draft has.
+- No sentence is seen to end after `rose.[1, 2]`, `rose.1`, `« Oui. »` or `MS.`, so a new sentence there
+  may be marked from its middle.
 - Where a draft's own text would spell a mark, a backslash goes between the two characters, as in
   `[\-1, 1]`. A draft's own backslashes are doubled. Marks don't nest, so read them from left to right:
   `[-x[-]` deletes `x[`.
@@ -151,7 +153,8 @@ counts are checked against the old table.
   sentence is marked whole if it can be. On drawn runs, sliding makes an edit whole sentences if it can.
   Replacements and weaker breaks are tested by examples.
 - That a leading byte-order mark moves no edit, on drawn drafts.
-- Finding where sentences end, on drawn English text with quotes, abbreviations, footnotes and lists.
+- Finding where sentences end, on drawn text with English, French and German quotes,
+  abbreviations, footnotes and lists.
 - That with `--words-only`, rejecting brings back the first draft's paragraph breaks at the changed
   words, and that a mark is only white space just where such a break needs it, on drawn drafts.
 - The list's line numbers and the unmarked words in its excerpts. The whole list, and the drafts that

@@ -69,7 +69,7 @@ fn is_list_number(draft: Draft, position: Size) -> Bool {
     and (position == 0 or line_breaks(draft.spacing(position)) > 0)
 }
 
-const openers: List<Text> = [`"`, "'", "(", "[", "*", "_", "“", "‘", "«"]
+const openers: List<Text> = [`"`, "'", "(", "[", "*", "_", "“", "‘", "„", "‚", "«", "»", "‹", "›"]
 
 fn without_openers(word: [u8]) -> [u8] {
   var bare = word
@@ -91,6 +91,11 @@ const closers: List<Text> = [
   "”",
   "’",
   "»",
+  "“",
+  "‘",
+  "«",
+  "‹",
+  "›",
   "⁰",
   "¹",
   "²",
@@ -114,11 +119,14 @@ fn without_closer(word: [u8]) -> [u8]? {
   word[..word.size - closer.size]
 }
 
-// A footnote is written like `[1]`, `[3,4]`, `[5-7]` or `[^12]`.
+// A footnote is written like `[1]`, `[3,4]`, `[5-7]`, `[5–7]` or `[^12]`.
 fn without_footnote(word: [u8]) -> [u8]? {
-  rest = try word.strip_suffix("]")
-  open = try rest.find_last_where(byte => byte is not '0'..='9' | ',' | '-' | '^')
-  if rest[open] == '[' { rest[..open] } else { none }
+  var rest = try word.strip_suffix("]")
+  loop {
+    last = try rest.find_last_where(byte => byte is not '0'..='9' | ',' | '-' | '^')
+    if rest[last] == '[' { return rest[..last] }
+    rest = try rest[..last + 1].strip_suffix("–")
+  }
 }
 
 // The ones that a name or a number often follows, which would look like a new sentence.
@@ -134,9 +142,13 @@ const abbreviations_before_numbers: List<Text> = [
 ]
 
 fn is_abbreviation(word: [u8], precedes_number: Bool) -> Bool {
-  is_initials(word)
-    or is_among(word, abbreviations)
-    or (precedes_number and is_among(word, abbreviations_before_numbers))
+  if is_initials(word) { return true }
+
+  listed = abbreviations.first_where(each => word.equals_no_case_ascii(each))
+    else return precedes_number and is_among(word, abbreviations_before_numbers)
+
+  // In lower case, a title may be a word or a unit, as in `5 ms.`
+  precedes_number or listed[0] is 'a'..='z' or word.any(byte => byte is 'A'..='Z')
 }
 
 // One capital, as in `J.`, or several letters of either case, as in `U.S.` and `e.g.`

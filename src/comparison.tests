@@ -71,6 +71,13 @@ test "a replacement stays together, unless a whole sentence is to be had" {
     == `{+The bird flew. +}The [-old -]dog ran.`
 }
 
+test "a replaced word is one edit, whichever of its halves was placed first" {
+  expect marked("It was very very cold. We were not cold.\n", "It was not very cold.\n")
+    == "It was [-very-]\{+not+} very cold.[- We were not cold.-]\n"
+  expect marked("b c a a", "c b c c a") == `{+c +}b c [-a-]{+c+} a`
+  expect marked("Al c d.", "Al d. Al c c c.") == `{+Al d. +}Al c [-d.-]{+c c.+}`
+}
+
 test "a new sentence is told apart from an edit to the one beside it" {
   expect marked("The dog ran.", "The bird flew. The old dog ran.")
     == `{+The bird flew. +}The {+old +}dog ran.`

@@ -1,5 +1,5 @@
 import random
-import ./alignment { Run }
+import ./alignment { Run, run_in_gap }
 import ./changes { Changes }
 import ./edits { Change }
 import ./markup { marked_up }
@@ -319,6 +319,69 @@ test "beside an edited word, a sentence is marked whole if that changes no more 
         expect long.sentences.any(sentence => kept_count(kept, sentence) == 0)
       }
     }
+  }
+}
+
+fn Report.run(self, kept: [Size], gap: Size) -> Run { run_in_gap(kept, gap, @words.size) }
+
+fn Report.is_whole(self, run: Run) -> Bool {
+  run.size() > 0
+    and @sentences.any(sentence => sentence.first == run.first)
+    and @sentences.any(sentence => sentence.next == run.next)
+}
+
+// The gaps that a run could be shifted to and leave the same words, without passing another run or
+// joining whole sentences. There are none if it could be whole sentences itself, or is empty.
+fn Report.other_places(self, kept: [Size], gap: Size) -> List<Int> {
+  run = @run(kept, gap)
+  var places = List<Int>()
+  for to in 0..=kept.size {
+    moved = Run { first: max(run.first + to - gap, 0), next: max(run.next + to - gap, 0) }
+    (low, high) = (min(moved.first, run.first), max(moved.next, run.next))
+    if run.size() > 0
+        and (every passed in min(gap, to) + 1..max(gap, to) { @run(kept, passed).size() == 0 })
+        and @words[low..moved.first] + @words[moved.next..high]
+          == @words[low..run.first] + @words[run.next..high] {
+      if @is_whole(moved) { return [] }
+      if not @is_whole(@run(kept, to)) { places.push(to) }
+    }
+  }
+
+  places
+}
+
+// A run that has nothing opposite it can't reach a change in the other draft, even if that one has
+// nothing opposite it either, and comes to meet it.
+fn check_replacements(one: Report, kept: [Size], other: Report, other_kept: [Size]) {
+  for gap in 0..=kept.size {
+    if other.run(other_kept, gap).size() > 0 { continue }
+
+    for place in one.other_places(kept, gap) {
+      expect other.run(other_kept, place).size() == 0
+      for start in 0..=kept.size {
+        expect one.run(kept, start).size() > 0
+          or not other.other_places(other_kept, start).has(place)
+      }
+    }
+  }
+}
+
+// Its words repeat a lot, so that many edits are ambiguous.
+fn any_repetitive_report(edit rng: random.Rng) -> Report {
+  Report.of(List.filled_by(1 + rng.below(3), _ => {
+    var sentence: Text = "Al"
+    for _ in 0..rng.below(6) { sentence.add([" b", " c", " Al"][rng.below(3)]) }
+    sentence + [" c. ", " d. "][rng.below(2)]
+  }))
+}
+
+test "an edit that can't be whole sentences is beside a change if it can be" (seed: u64) {
+  var rng = random.new(seed)
+  for _ in 0..20 {
+    (before, after) = (any_repetitive_report(edit rng), any_repetitive_report(edit rng))
+    kept = unmarked_words(before, after)
+    check_replacements(before, kept.before, after, kept.after)
+    check_replacements(after, kept.after, before, kept.before)
   }
 }
 

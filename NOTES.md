@@ -40,6 +40,8 @@ None.
 - An ambiguous insertion or deletion goes where it's whole sentences. Failing that, it goes beside a
   change in the other draft, as a replacement, and failing that, to the strongest breaks: paragraph,
   sentence, clause, line. Of equally good places it takes the last.
+- To make a replacement, both drafts' edits may move, and one may join another edit that isn't whole
+  sentences.
 - A sentence ends at a blank line, or at `.`, `!`, `?` or `…` and any closing quotes, brackets or
   footnote numbers. Lines may end in LF, CR LF or CR. It doesn't end before a word that starts with a to
   z, nor at initials (`J.`, `U.S.`), a list's number (one or two digits that start a line) or an English

@@ -151,7 +151,8 @@ counts are checked against the old table.
 - Where edits land. On drawn drafts, an unchanged sentence or heading is matched with its copy, and no
   sentence is partly marked if a draft only gains or only loses sentences. Beside an edited word, a
   sentence is marked whole if it can be. On drawn runs, sliding makes an edit whole sentences if it can.
-  Replacements and weaker breaks are tested by examples.
+  On drawn drafts, one that can't be goes beside a change in the other draft if it can. Weaker breaks are
+  tested by examples.
 - That a leading byte-order mark moves no edit, on drawn drafts.
 - Finding where sentences end, on drawn text with English, French and German quotes,
   abbreviations, footnotes and lists.

@@ -4,6 +4,7 @@ import ./boundaries { boundaries }
 import ./draft { Draft, word_ids }
 import ./edits { Marking, Piece, lines_up, text_without, words_in }
 import ./myers
+import ./pairing { pair_edits }
 import ./slide { Prose, place_edits, reunite_torn, unchanged_sentences }
 import ./untangle { untangle }
 import ./words { words_of }
@@ -53,6 +54,7 @@ pub fn compare(before: Draft, after: Draft, marking: Marking) -> Comparison {
 
   untangle(first, edit alignment.before, second, edit alignment.after)
   untangle(second, edit alignment.after, first, edit alignment.before)
+  pair_edits(first, second, edit alignment)
   reunite_both(first, second, edit alignment)
 
   kept = alignment.before.size

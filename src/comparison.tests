@@ -75,7 +75,12 @@ test "a replaced word is one edit, whichever of its halves was placed first" {
   expect marked("It was very very cold. We were not cold.\n", "It was not very cold.\n")
     == "It was [-very-]\{+not+} very cold.[- We were not cold.-]\n"
   expect marked("b c a a", "c b c c a") == `{+c +}b c [-a-]{+c+} a`
-  expect marked("Al c d.", "Al d. Al c c c.") == `{+Al d. +}Al c [-d.-]{+c c.+}`
+}
+
+test "an edit joins another of its own draft to get there, but not a whole sentence" {
+  expect marked("Al b d.", "Al c c. Al c. Al b b c.") == `{+Al c c. Al c. +}Al b [-d.-]{+b c.+}`
+  expect marked("No way out.", "Go on. No No out.") == `{+Go on. +}No [-way-]{+No+} out.`
+  expect marked("No way out.", "No\n\nNo No out.") == "\{+No\n\n+}No [-way-]\{+No+} out."
 }
 
 test "a new sentence is told apart from an edit to the one beside it" {
@@ -102,6 +107,7 @@ test "or the search kept all of the new sentence, as the end of the old one" {
 }
 
 test "if either of two sentences could be the new one, it's the one that leaves a single word" {
+  expect marked("Al c d.", "Al d. Al c c c.") == `Al [-c -]d.{+ Al c c c.+}`
   expect marked("Rent is due in May.", "Rent is due by May. Rent is due for the flat in June.")
     == `Rent is due [-in-]{+by+} May.{+ Rent is due for the flat in June.+}`
 }

@@ -279,7 +279,7 @@ pub fn Prose.run(self, kept: [Size], gap: Size) -> Run { run_in_gap(kept, gap, @
 
 // If a run starts with the word that follows it, keeps that first one instead, which moves the run
 // into the next gap.
-fn move_forward(prose: Prose, edit kept: [Size], gap: Size) -> Bool {
+pub fn move_forward(prose: Prose, edit kept: [Size], gap: Size) -> Bool {
   proved require is_selection(kept, prose.words.size)
   claim keeps_same_words(prose.words, old kept, kept)
 
@@ -287,7 +287,7 @@ fn move_forward(prose: Prose, edit kept: [Size], gap: Size) -> Bool {
 }
 
 // The reverse of move_forward.
-fn move_back(prose: Prose, edit kept: [Size], gap: Size) -> Bool {
+pub fn move_back(prose: Prose, edit kept: [Size], gap: Size) -> Bool {
   proved require is_selection(kept, prose.words.size)
   claim keeps_same_words(prose.words, old kept, kept)
 

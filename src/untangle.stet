@@ -2,10 +2,9 @@
 // the search did. This turns `Rent is due {+by May. The lease ends +}in [-May.-]{+June.+}` into
 // `Rent is due [-in-]{+by+} May.{+ The lease ends in June.+}`
 //
-// Each partly marked sentence is compared again, with its edited neighbors, as if none of its own
-// words matched. That's only taken if it keeps just as many words.
+// A sentence and its edited neighbors are compared again without that sentence. The result is only
+// taken if it keeps just as many words.
 import ./alignment { Alignment, Run, are_matched }
-import ./draft { WordId }
 import ./myers
 import ./slide { Prose, place_edits }
 
@@ -21,7 +20,6 @@ pub fn untangle(prose: Prose, edit kept: [Size], other: Prose, edit other_kept: 
   sentences = sentences_of(prose)
   for at, sentence in sentences {
     indexes = kept_in(kept, sentence)
-    if indexes.size() == 0 { continue }
     if indexes.size() == sentence.size() and not other.is_torn(other_kept, indexes) { continue }
 
     var passage = copy sentence
@@ -33,7 +31,7 @@ pub fn untangle(prose: Prose, edit kept: [Size], other: Prose, edit other_kept: 
       passage.next = later.next
     }
 
-    if changed_count(kept, passage) >= sentence.size() {
+    if sentence.size() <= changed_count(kept, passage) < passage.size() {
       mark_whole(prose, edit kept, other, edit other_kept, sentence, passage)
     }
   }
@@ -56,19 +54,10 @@ fn mark_whole(
   opposite = other.room(other_kept, indexes)
   if max(passage.size(), opposite.size()) > max_passage_words { return }
 
-  theirs = other.part(opposite)
-  unmatched: WordId = (theirs.words.max() else 0) + 1
-  words = List.filled_by(passage.size(), at => {
-    position = passage.first + at
-    if sentence.first <= position < sentence.next { unmatched } else { prose.words[position] }
-  })
-
-  var found = myers.align(words, theirs.words)
+  (ours, theirs) = (prose.part(passage), other.part(opposite))
+  cut = Run { first: sentence.first - passage.first, next: sentence.next - passage.first }
+  found = aligned_without(ours, cut, theirs)
   if found.before.size != indexes.size() { return }
-
-  ours = Prose { words, boundaries: prose.part(passage).boundaries }
-  place_edits(ours, edit found.before, theirs, found.after)
-  place_edits(theirs, edit found.after, ours, found.before)
 
   current = Alignment {
     before: kept[indexes.first..indexes.next].map(position => position - passage.first),
@@ -80,6 +69,24 @@ fn mark_whole(
   for i in 0..indexes.size() {
     kept[indexes.first + i] = passage.first + found.before[i]
     other_kept[indexes.first + i] = opposite.first + found.after[i]
+  }
+}
+
+// Keeps as many words as it can, but none of those in `cut`.
+fn aligned_without(ours: Prose, cut: Run, theirs: Prose) -> Alignment {
+  require cut.first <= cut.next <= ours.words.size
+  claim result.is_valid(ours.words, theirs.words)
+
+  words = ours.words[..cut.first] + ours.words[cut.next..]
+  boundaries = ours.boundaries[..cut.first] + ours.boundaries[cut.next..]
+  rest = Prose { words, boundaries }
+
+  var found = myers.align(words, theirs.words)
+  place_edits(rest, edit found.before, theirs, found.after)
+  place_edits(theirs, edit found.after, rest, found.before)
+  Alignment {
+    before: found.before.map(at => if at < cut.first { at } else { at + cut.size() }),
+    after: found.after,
   }
 }
 

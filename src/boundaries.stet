@@ -109,6 +109,11 @@ const closers: List<Text> = [
 ]
 
 fn without_closers(word: [u8]) -> [u8] {
+  // Most words end here, which saves trying each closer on them.
+  if word.last() is some(byte) and (byte.is_letter() or byte.is_digit() or byte == '.') {
+    return word
+  }
+
   var bare = word
   while (without_footnote(bare) else without_closer(bare)) is some(shorter) { bare = shorter }
   bare

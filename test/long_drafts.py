@@ -98,6 +98,20 @@ def long_report():
     assert run_on(BOM + before, after).stdout == b"[-" + BOM + b"-]" + markup
 
 
+def tangled_report():
+    """Each new sentence shares words with the edited one before it, and is still marked whole."""
+    sentences = [sentence(20) for _ in range(50_000)]
+    first, second = list(sentences), list(sentences)
+    for at in range(50, len(sentences), 50):
+        first[at] += b"Rent is due in May%d. " % at
+        second[at] += b"Rent is due by May%d. The lease ends in June%d. " % (at, at)
+
+    before, after = b"".join(first), b"".join(second)
+    markup = check("a tangled report", before, after, TOO_LONG, (999, 5994))
+    right = rb"due \[-in-\]\{\+by\+\} May\d+\. \{\+The lease ends in June\d+\. \+\}"
+    assert len(re.findall(right, markup)) == 999
+
+
 def revised(words, vocabulary):
     """Cuts, adds, moves, repeats and reverses passages of very different lengths."""
     words = list(words)
@@ -135,6 +149,7 @@ def nul_at_the_very_end():
 
 
 long_report()
+tangled_report()
 nul_at_the_very_end()
 irregular_revision("an irregular revision", VOCABULARY + [b"The", b"end."] * 200)
 irregular_revision("one with few different words", [b"No", b"No.", b"Yes."])

@@ -62,8 +62,9 @@ None.
 - With `--words-only`, an insertion's leading white space is left outside its mark where the first
   draft's words would otherwise run together.
 - A paragraph break is a blank line between two words, and several blank lines are one break. With
-  `--words-only`, one between two unchanged words is never marked, even inside a change. If mixed line
-  ends leave it unclear whether a rejection would alter one, as with LF CR or CR CR LF, it's marked.
+  `--words-only`, one with no changed word beside it in either draft is never marked, even between two
+  marks of one change. If mixed line ends leave it unclear whether a rejection would alter a break, as
+  with LF CR or CR CR LF, the place is marked.
 - If my choice of changes starts the result with a word that begins with a byte-order mark's bytes,
   nothing is put in front of it, though a later comparison takes those bytes for a byte-order mark.
 - In a replacement, the deletion is printed first.

@@ -120,8 +120,9 @@ Deciding on changes:
   `--words-only`. The result is the unmarked text, what each accepted change inserts and what each
   rejected one deletes. No word of those is lost, split or run into another.
 - Accepting every change gives the second draft, and rejecting every change gives the first, byte for
-  byte. With `--words-only`, rejecting is only proved to bring back the first draft's words, and any
-  leading byte-order mark is the second draft's. Its paragraph breaks are only tested.
+  byte. With `--words-only`, rejecting brings back the first draft's words, and any leading byte-order
+  mark is the second draft's. That it brings back the paragraph breaks at the changed words is only
+  tested.
 
 Refusing and saving:
 - A run is refused, with exit code 2, if a draft has a NUL byte, two of `--list`, `--accept` and
@@ -154,8 +155,8 @@ counts are checked against the old table.
   On drawn drafts, one that can't be goes beside a change in the other draft if it can. Weaker breaks are
   tested by examples.
 - That a leading byte-order mark moves no edit, on drawn drafts.
-- Finding where sentences end, on drawn text with English, French and German quotes,
-  abbreviations, footnotes and lists.
+- Finding where sentences end, on drawn text with English, French and German quotes, abbreviations,
+  footnotes and lists.
 - That with `--words-only`, rejecting brings back the first draft's paragraph breaks at the changed
   words, and that a mark is only white space just where such a break needs it, on drawn drafts.
 - The list's line numbers and the unmarked words in its excerpts. The whole list, and the drafts that

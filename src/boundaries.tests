@@ -37,6 +37,10 @@ test "a draft starts and ends with a paragraph's boundary" {
   expect boundaries(Draft.split("")) == [:paragraph]
 }
 
+test "a closing quote that's set off by a space is seen to start the next sentence" {
+  expect boundaries(Draft.split("« Oui. » Il")) == [:paragraph, :word, :sentence, :word, :paragraph]
+}
+
 test line_ends {
   "a\nb\r\nc\rd" => 3
   "\r\r\n\n\r"   => 4

@@ -30,6 +30,16 @@ test "rewrapped lines are marked, unless only words are wanted" with scenarios {
   })
 }
 
+test "a draft's own backslashes and would-be marks are escaped" with scenarios {
+  check_spelled(
+    "",
+    "Use [-1, 1] in C:\\old\nand stop.\n",
+    "Use [-1, 1] in C:\\new\nand\tstop.\n",
+    `Use [\-1, 1] in [-C:\\old-]{+C:\\new+}` + "\nand[- -]\{+\t+}stop.\n",
+    "1 word deleted, 1",
+  )
+}
+
 test "drafts that are too long for the old table are still compared" with scenarios {
   shared_text = "word ".repeat(5000)
   with_drafts(shared_text, "New " + shared_text, () => {
@@ -268,6 +278,35 @@ test "with no changes, the list is empty" with scenarios {
   check_spelled(each("--list", "--list --list"), "a b\n", "a b\n", "", "0 words deleted, 0")
 }
 
+test "against an empty draft, all of the other is one change on line 1" with scenarios {
+  list = as_lines([`1. line 1 (was 1): {+A first line.\n+}`])
+  check_spelled("--list", "", "A first line.\n", list, "0 words deleted, 3")
+}
+
+test "CR CR LF is two lines in the list's numbers, but ends no sentence" with scenarios {
+  check_spelled(
+    "--list",
+    "Hi. The\r\r\ndog ran off to the barn.\n",
+    "Hi. The\r\r\ncat sat. The\r\r\ndog ran off to the shed.\n",
+    as_lines([
+      `1. line 1 (was 1): Hi. {+The\r\r\ncat sat. +}The dog ran off to`,
+      `2. line 5 (was 3): dog ran off to the [-barn.-]{+shed.+}`,
+    ]),
+    "1 word deleted, 4",
+  )
+}
+
+test "drafts that are just too long for the old table are listed" with scenarios {
+  start = "a ".repeat(4095)
+  with_drafts("{start}old\n", "{start}new\n", () => {
+    expect run_command("--list first second") == CommandResult {
+      stdout: as_lines([`1. line 1 (was 1): a a a a a [-old-]{+new+}`]),
+      stderr: "1 word deleted, 1 inserted. "
+        + "Not confirmed: the drafts are too long for the old comparer.\n",
+    }
+  })
+}
+
 test "--reject undoes those changes, and --accept the others" with scenarios {
   result = "Annual report\n\nThe year went well.\n\n"
     + "Sales rose by ten percent in the north this year.\n"
@@ -284,6 +323,13 @@ test "a new sentence can be rejected without the edit beside it" with scenarios 
     "The board of the firm first met in May.\n",
     "0 words deleted, 9",
   )
+}
+
+test "a moved sentence is two changes, so rejecting one doubles or loses it" with scenarios {
+  (moved, other) = ("Costs fell fast.", "The board met in May and voted.")
+  (number, draft) = each((1, "{moved} {other} {moved}\n"), (2, "{other}\n"))
+  (before, after) = ("{moved} {other}\n", "{other} {moved}\n")
+  check_spelled("--reject {number}", before, after, draft, "3 words deleted, 3")
 }
 
 test "the result has no escapes" with scenarios {

@@ -4,80 +4,17 @@
 // that's saved in FILE instead. The counts go to standard error.
 import cli
 import io
-import system
 import ./alignment { Alignment }
 import ./bom { bom_change, file_body, markup_body, with_boms, without_bom }
 import ./changes { Changes, change_count }
 import ./comparison { Counts, compare }
 import ./confirm { Verdict, confirm }
 import ./draft { Draft }
-import ./edits { Marking, text_without }
+import ./edits { text_without }
 import ./listing { hides_nothing, listed }
 import ./markup { marked_up, marked_words, read_back, reads_back }
-import ./numbers { Numbers }
+import ./options { Options, Picks }
 import ./words { words_of }
-
-// Compares two drafts word by word, and marks what was [-deleted-] and {+inserted+}.
-data Options {
-  before: cli.File,      // the first draft
-  after: cli.File,       // the second draft
-  words_only: Bool,      // don't mark changes of spacing, such as rewrapped lines
-  list: Bool,            // list the changes by number
-  accept: Numbers?,      // print the draft with only these changes made, such as 7,2-4
-  reject: Numbers?,      // print the draft with all changes made but these
-  output: cli.Setting?,  // save the result in this file instead of printing it
-}
-
-// FILE isn't a cli.File, since that would refuse the name `-`.
-Options is cli.Cli {
-  before as "BEFORE",
-  after as "AFTER",
-  accept as "--accept NUMBERS",
-  reject as "--reject NUMBERS",
-  output as "--output FILE"
-}
-
-// How many options ask for something in place of the markup. There may only be one. With that rule
-// in a `where`, stet couldn't tell that only the two operands are read.
-fn Options.request_count(self) -> Int {
-  Int(@list) + Int(@accept is not none) + Int(@reject is not none)
-}
-
-fn Options.output_path(self) -> Path? {
-  file = try @output
-  "{file.setting()}"
-}
-
-fn Options.has_empty_output_name(self) -> Bool { @output is some(file) and file.text().is_empty() }
-
-spec fn Options.wants_markup(self) -> Bool { not @list and @accept is none and @reject is none }
-
-spec fn Options.are_combined(self) -> Bool {
-  (@list and not (@accept is none and @reject is none))
-    or (@accept is not none and @reject is not none)
-}
-
-// Says for each change whether --accept or --reject takes it. It's none if a number is past the
-// last.
-fn Options.accepted(self, count: Size) -> List<Bool>? {
-  claim (result is none) == @goes_past(count)
-  claim if result is some(accepted) {
-    accepted.size == count and every at in 0..count { accepted[at] == @accepts(at + 1) }
-  }
-
-  numbers = @accept else @reject else panic("one of them was given")
-  named = try numbers.named(count)
-  if @accept is not none { named } else { named.map(is_rejected => not is_rejected) }
-}
-
-spec fn Options.accepts(self, number: Int) -> Bool {
-  if @accept is some(numbers) { return numbers.has(number) }
-  not (@reject is some(numbers) and numbers.has(number))
-}
-
-spec fn Options.goes_past(self, count: Int) -> Bool {
-  (@accept else @reject) is some(numbers) and numbers.goes_past(count)
-}
 
 const exit_counts_differ = 1
 const exit_refused = 2
@@ -101,16 +38,6 @@ fn read_drafts(options: Options) -> (List<u8>, List<u8>) {
   before = read_draft(options.before.path())
   is_same_name = options.before.text() == options.after.text()
   (before, if is_same_name { before } else { read_draft(options.after.path()) })
-}
-
-data PastLastChange { count: Size }
-
-PastLastChange is Shown {
-  fn text(self) -> LogLine {
-    verb = if @count == 1 { "is" } else { "are" }
-    how_many = "there {verb} {@count.with_noun("change")}"
-    "a number is past the last change: {system.unquoted_line(how_many)}"
-  }
 }
 
 data OutputIsDraft { name: Text }
@@ -166,8 +93,6 @@ fn explain(verdict: Verdict) -> Text {
   }
 }
 
-spec fn names_one_draft(options: Options) -> Bool { options.before.text() == options.after.text() }
-
 // The drafts read back, and the first keeps its words even with --words-only.
 spec fn shows(markup: [u8], before: [u8], after: [u8], words_only: Bool) -> Bool {
   reads_back(markup, before, after, words_only)
@@ -216,7 +141,7 @@ fn main() -> u8 {
         any io.read(second_path, _) returned second {
           body = markup_body(markup, options.words_only)
           first_path == options.before.path()
-            and (second_path == options.after.path() or names_one_draft(options))
+            and (second_path == options.after.path() or options.names_one_draft())
             and if options.wants_markup() {
               reads_back(markup, first, second, options.words_only)
                 and shows(body, file_body(first), file_body(second), options.words_only)
@@ -241,8 +166,8 @@ fn main() -> u8 {
             and if options.list {
               hides_nothing(output, changes)
             } else {
-              any Options.accepted(_, _) returned picks {
-                picks is some(accepted) and is_as_picked(output, changes, accepted, options)
+              any Picks.accepted(_, _) returned accepted {
+                is_as_picked(output, changes, accepted, options)
               }
             }
         }
@@ -253,7 +178,7 @@ fn main() -> u8 {
   // One name is one draft, even if reading it again would give other bytes, as a pipe does.
   claim before deliver(markup, _) {
     any cli.read<Options>(_, _, _, _, _) returned options {
-      if names_one_draft(options) {
+      if options.names_one_draft() {
         every io.read(_, _) returned text {
           if options.wants_markup() {
             reads_back(markup, text, text, options.words_only)
@@ -280,16 +205,14 @@ fn main() -> u8 {
       or any io.read(_, _) returned text { text.has(0) }
       or io.is_same_file returned true
       or any cli.read<Options>(_, _, _, _, _) returned options {
-        options.are_combined()
-          or options.output?.text() == ""
+        options.is_wrong()
           or any Changes.of(_, _) returned changes { options.goes_past(changes.count()) }
       }
   }
 
   // Those always get a refusal.
   claim every cli.read<Options>(_, _, _, _, _) returned options {
-    if options.are_combined()
-        or options.output?.text() == ""
+    if options.is_wrong()
         or io.is_same_file returned true
         or any Changes.of(_, _) returned changes { options.goes_past(changes.count()) } {
       result == 2
@@ -352,37 +275,32 @@ fn main() -> u8 {
   }
 
   options = cli.read<Options>("drafts", reject_repeats: true) catch e { return cli.report(e) }
-  if options.request_count() > 1 {
-    return io.report(exit_refused, "drafts: give just one of --list, --accept and --reject")
-  }
-
-  if options.has_empty_output_name() {
-    return io.report(exit_refused, "drafts: --output needs a file's name, and this one is empty")
-  }
-
+  request = options.request() catch e { return io.report(exit_refused, "drafts: {e.message}") }
   (before_text, after_text) = read_drafts(options) catch e {
     return io.report(exit_refused, "drafts: {e}")
   }
 
   before = Draft.split(without_bom(before_text))
   after = Draft.split(without_bom(after_text))
-  marking: Marking = if options.words_only { :words_only } else { :all_changes }
+  marking = options.marking()
   found = compare(before, after, marking)
-  output = if options.request_count() == 0 {
-    markup = with_boms(marked_up(found.pieces), before_text, after_text, marking)
+  bom = bom_change(before_text, after_text, marking)
+  output = match request {
+    :markup => {
+      markup = with_boms(marked_up(found.pieces), before_text, after_text, marking)
 
-    spec body = markup_body(markup, options.words_only)
-    prove reads_back(markup, before_text, after_text, options.words_only)
-    prove shows(body, file_body(before_text), file_body(after_text), options.words_only)
-    prove marks_fewest(body, file_body(before_text), file_body(after_text))
-    markup
-  } else {
-    changes = Changes.of(bom_change(before_text, after_text, marking), found.pieces)
-    if options.list {
-      listed(changes, before, after)
-    } else {
-      accepted = options.accepted(changes.count())
-        else return io.report(exit_refused, "drafts: {PastLastChange { count: changes.count() }}")
+      spec body = markup_body(markup, options.words_only)
+      prove reads_back(markup, before_text, after_text, options.words_only)
+      prove shows(body, file_body(before_text), file_body(after_text), options.words_only)
+      prove marks_fewest(body, file_body(before_text), file_body(after_text))
+      markup
+    }
+    :list => listed(Changes.of(bom, found.pieces), before, after)
+    :draft(picks) => {
+      changes = Changes.of(bom, found.pieces)
+      accepted = picks.accepted(changes.count()) catch e {
+        return io.report(exit_refused, "drafts: {e}")
+      }
 
       changes.applied(accepted)
     }

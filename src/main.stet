@@ -7,91 +7,21 @@ import io
 import ./alignment { Alignment }
 import ./bom { bom_change, file_body, markup_body, with_boms, without_bom }
 import ./changes { Changes, change_count }
-import ./comparison { Counts, compare }
-import ./confirm { Verdict, confirm }
+import ./comparison { compare }
+import ./confirm { confirm }
+import ./delivery { deliver }
 import ./draft { Draft }
 import ./edits { text_without }
+import ./input { read_drafts }
 import ./listing { hides_nothing, listed }
 import ./markup { marked_up, marked_words, read_back, reads_back }
 import ./options { Options, Picks }
+import ./summary { summary }
 import ./words { words_of }
 
 const exit_counts_differ = 1
 const exit_refused = 2
 const exit_output_lost = 3
-
-data NotPlainText { name: Text }
-
-NotPlainText is Shown {
-  fn text(self) -> LogLine { "{@name}: it has a NUL byte, so save it as UTF-8 plain text" }
-}
-
-// UTF-16 and a word processor's own formats nearly always have a NUL byte, and plain text has none.
-fn read_draft(path: Path) -> List<u8> {
-  text = io.read(path)
-  if text.has(0) { fail NotPlainText { name: path.display() } }
-  text
-}
-
-// A name that's given twice is only read once, since a pipe would be empty the second time.
-fn read_drafts(options: Options) -> (List<u8>, List<u8>) {
-  before = read_draft(options.before.path())
-  is_same_name = options.before.text() == options.after.text()
-  (before, if is_same_name { before } else { read_draft(options.after.path()) })
-}
-
-data OutputIsDraft { name: Text }
-
-OutputIsDraft is Shown {
-  fn text(self) -> LogLine {
-    "{@name}: it's one of the drafts, so give --output another file"
-  }
-}
-
-// io.save would write straight to a name such as /dev/fd/3, and could leave part of a result there.
-// io.save_with refuses whatever it can't replace whole.
-fn save_whole(path: Path, output: [u8]) { io.save_with(path, add => add(output)) }
-
-// Prints the output, or saves it if --output was given.
-fn deliver(output: [u8], options: Options) {
-  // The same bytes are printed or saved, once, and never both.
-  claim before io.write_stdout(printed) { printed == output and options.output is none }
-  claim before save_whole(path, saved) { saved == output and options.output_path() == path }
-  claim io.write_stdout.calls.size <= 1 and save_whole.calls.size <= 1
-  claim if succeeds { io.write_stdout returned _ or save_whole returned _ }
-
-  // Neither draft is saved over.
-  claim before save_whole(path, _) {
-    io.is_same_file(path, options.before.path()) returned false
-      and io.is_same_file(path, options.after.path()) returned false
-  }
-
-  // Nor is any other file mistaken for a draft.
-  claim before io.is_same_file(path, draft) {
-    options.output_path() == path
-      and (draft == options.before.path() or draft == options.after.path())
-  }
-
-  path = options.output_path() else return io.write_stdout(output)
-  if io.is_same_file(path, options.before.path()) or io.is_same_file(path, options.after.path()) {
-    fail OutputIsDraft { name: path.display() }
-  }
-
-  save_whole(path, output)
-}
-
-fn describe(counts: Counts) -> Text {
-  "{counts.deleted.with_noun("word", "words")} deleted, {counts.inserted.with_commas()} inserted"
-}
-
-fn explain(verdict: Verdict) -> Text {
-  match verdict {
-    :agrees => "The old comparer agrees."
-    :disagrees(counts) => "The old comparer disagrees, which is a bug: it has {describe(counts)}."
-    :too_long => "Not confirmed: the drafts are too long for the old comparer."
-    :out_of_memory => "Not confirmed: the old comparer ran out of memory."
-  }
-}
 
 // The drafts read back, and the first keeps its words even with --words-only.
 spec fn shows(markup: [u8], before: [u8], after: [u8], words_only: Bool) -> Bool {
@@ -221,7 +151,7 @@ fn main() -> u8 {
 
   // A refusal prints no output or counts, and changes no file.
   claim if result == 2 {
-    io.write_stdout never called and save_whole never called and Stderr.write never called
+    io.write_stdout never called and delivery.save_whole never called and Stderr.write never called
   }
 
   // The output goes where the command line says. Nothing else is saved or goes to standard output,
@@ -232,12 +162,12 @@ fn main() -> u8 {
 
   claim io.write_stdout.calls.size <= 1 and deliver.calls.size <= 1
   claim never uses Stdout except [io.write_stdout, cli.read, cli.report]
-  claim never uses files except [files.read, save_whole]
+  claim never uses files except [files.read, delivery.save_whole]
   claim never uses io.write_stdout except [deliver]
-  claim never uses save_whole except [deliver]
+  claim never uses delivery.save_whole except [deliver]
 
   // Output that can't be written exits with 3, and gets no counts.
-  claim if io.write_stdout failed _ or save_whole failed _ or io.is_same_file failed _ {
+  claim if io.write_stdout failed _ or delivery.save_whole failed _ or io.is_same_file failed _ {
     result == 3 and Stderr.write never called
   }
 
@@ -307,16 +237,11 @@ fn main() -> u8 {
   }
 
   deliver(output, options) catch e {
-    return match e {
-      OutputIsDraft(_) => io.report(exit_refused, "drafts: {e}")
-      io.Error(_) if options.output is none =>
-        io.report(exit_output_lost, "drafts: the output is incomplete: {e}")
-      io.Error(_) => io.report(exit_output_lost, "drafts: can't save the result: {e}")
-    }
+    return io.report(if e is :is_draft(_) { exit_refused } else { exit_output_lost }, "drafts: {e}")
   }
 
   verdict = confirm(before, after, found.counts)
-  if Stderr.write("{describe(found.counts)}. {explain(verdict)}\n") is :failed(_) {
+  if Stderr.write(summary(found.counts, verdict)) is :failed(_) {
     return exit_output_lost  // There's nowhere left to say so.
   }
 

@@ -85,10 +85,6 @@ test "so does a last line that's lost" with scenarios {
   with_drafts("a", "b", () => { expect run_command("first second").exit_code == 3 })
 }
 
-test "running out of memory isn't reported as agreement" {
-  expect explain(:out_of_memory) == "Not confirmed: the old comparer ran out of memory."
-}
-
 fn refusal(name: Str) -> CommandResult {
   CommandResult {
     exit_code: 2,
@@ -190,7 +186,7 @@ test "a leading byte-order mark never changes the counts, or where the edits lan
     flag = if words_only { "--words-only" } else { "" }
     expect run_command("{flag} first second") == CommandResult {
       stdout: opening.replace("BOM", bom_text) + marked_up(plain.pieces).utf8_lossy(),
-      stderr: "{describe(plain.counts)}. The old comparer agrees.\n",
+      stderr: summary(plain.counts, :agrees),
     }
   })
 }

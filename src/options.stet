@@ -39,6 +39,7 @@ pub table UsageError | message: LogLine {
 // read.
 pub fn Options.request(self) -> Request {
   claim fails == @is_wrong()
+  claim if succeeds { @asks_for(result) }
 
   request: Request = match (@list, @accept, @reject) {
     (false, none, none) => :markup
@@ -96,9 +97,19 @@ spec fn Picks.goes_past(self, count: Int) -> Bool {
   }
 }
 
-// What a command line means, for main's claims. These go by the options themselves, so that a slip
+// What a command line means, for the claims. These go by the options themselves, so that a slip
 // in `request` can't go unnoticed.
 pub spec fn Options.wants_markup(self) -> Bool { not @list and @accept is none and @reject is none }
+
+spec fn Options.asks_for(self, request: Request) -> Bool {
+  match request {
+    :markup => @wants_markup()
+    :list => @list
+    :draft(picks) => not @list and not @wants_markup() and every number: Int {
+      picks.accepts(number) == @accepts(number) and picks.goes_past(number) == @goes_past(number)
+    }
+  }
+}
 
 pub spec fn Options.names_one_draft(self) -> Bool { @before.text() == @after.text() }
 

@@ -27,14 +27,21 @@ pub spec fn is_selection(kept: [Size], limit: Int) -> Bool {
   }
 }
 
-// The changed words between two kept ones, from the position `first` up to `next`. It may be empty.
-pub data Run { first: Size, next: Size }
+// Some consecutive words of one draft, from the position `first` up to `next`. It may be empty.
+pub data Stretch { first: Size, next: Size }
 
-pub fn Run.size(self) -> Int { @next - @first }
+pub fn Stretch.size(self) -> Int { @next - @first }
 
-// Gap k comes just before the kept word k, and there's one more after the last kept word.
-pub fn run_in_gap(kept: [Size], gap: Size, word_count: Size) -> Run {
-  Run {
+// Some consecutive kept words, from the index `first` up to `next` in an alignment's lists. They're
+// the same words in both drafts, though changed ones may stand between them.
+pub data KeptRange { first: Size, next: Size }
+
+pub fn KeptRange.size(self) -> Int { @next - @first }
+
+// A run is all the changed words in one gap. Gap k comes just before the kept word k, and there's
+// one more after the last kept word.
+pub fn run_in_gap(kept: [Size], gap: Size, word_count: Size) -> Stretch {
+  Stretch {
     first: if gap == 0 { 0 } else { kept[gap - 1] + 1 },
     next: if gap == kept.size { word_count } else { kept[gap] },
   }

@@ -1,5 +1,5 @@
 import random
-import ./alignment { Run, run_in_gap }
+import ./alignment { Stretch, run_in_gap }
 import ./changes { Changes }
 import ./edits { Change }
 import ./markup { marked_up }
@@ -181,13 +181,13 @@ test "if a draft only gains or only loses sentences, each mark holds whole ones"
 }
 
 // A draft that's built from sentences, so that where they are doesn't depend on the code.
-data Report { text: Text = "", words: List<List<u8>> = [], sentences: List<Run> = [] }
+data Report { text: Text = "", words: List<List<u8>> = [], sentences: List<Stretch> = [] }
 
 fn Report.add(edit self, sentence: Str) {
   first = @words.size
   @text.add(sentence)
   @words.append(word_list(sentence))
-  @sentences.push(Run { first, next: @words.size })
+  @sentences.push(Stretch { first, next: @words.size })
 }
 
 // Adds the sentence as it is, or with a word more, or leaves it out.
@@ -199,7 +199,7 @@ fn Report.add_revised(edit self, sentence: Str, edit rng: random.Rng) {
   }
 }
 
-fn Report.words_at(self, run: Run) -> [List<u8>] { @words[run.first..run.next] }
+fn Report.words_at(self, run: Stretch) -> [List<u8>] { @words[run.first..run.next] }
 
 fn any_sentence_or_heading(edit rng: random.Rng) -> Text {
   if rng.below(3) > 0 { return any_sentence(edit rng) }
@@ -227,7 +227,7 @@ fn unmarked_words(before: Report, after: Report) -> Alignment {
   }
 }
 
-fn kept_count(kept: [Size], sentence: Run) -> Int {
+fn kept_count(kept: [Size], sentence: Stretch) -> Int {
   kept.count(position => sentence.first <= position < sentence.next)
 }
 
@@ -328,9 +328,9 @@ test "beside an edited word, a sentence is marked whole if that changes no more 
   }
 }
 
-fn Report.run(self, kept: [Size], gap: Size) -> Run { run_in_gap(kept, gap, @words.size) }
+fn Report.run(self, kept: [Size], gap: Size) -> Stretch { run_in_gap(kept, gap, @words.size) }
 
-fn Report.is_whole(self, run: Run) -> Bool {
+fn Report.is_whole(self, run: Stretch) -> Bool {
   run.size() > 0
     and @sentences.any(sentence => sentence.first == run.first)
     and @sentences.any(sentence => sentence.next == run.next)
@@ -342,7 +342,7 @@ fn Report.other_places(self, kept: [Size], gap: Size) -> List<Int> {
   run = @run(kept, gap)
   var places = List<Int>()
   for to in 0..=kept.size {
-    moved = Run { first: max(run.first + to - gap, 0), next: max(run.next + to - gap, 0) }
+    moved = Stretch { first: max(run.first + to - gap, 0), next: max(run.next + to - gap, 0) }
     (low, high) = (min(moved.first, run.first), max(moved.next, run.next))
     if run.size() > 0
         and (every passed in min(gap, to) + 1..max(gap, to) { @run(kept, passed).size() == 0 })

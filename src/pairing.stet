@@ -2,7 +2,7 @@
 // replacement. This turns `{+not +}very [-very -]cold` into `[-very-]{+not+} very cold`.
 //
 // Sliding does that too, but it places one draft's edits at a time, and the other's may move later.
-import ./alignment { Alignment, Run, is_selection }
+import ./alignment { Alignment, Stretch, is_selection }
 import ./ends { common_head, common_tail }
 import ./slide { Prose, keeps_same_words, move_back, move_forward }
 
@@ -79,7 +79,7 @@ fn reach(prose: Prose, kept: [Size], earlier: Size, later: Size) -> Reach? {
 
 type Kind = empty | sentences | words
 
-fn kind(prose: Prose, run: Run) -> Kind {
+fn kind(prose: Prose, run: Stretch) -> Kind {
   if run.size() == 0 { :empty } else if prose.is_whole_sentences(run) { :sentences } else { :words }
 }
 

@@ -3,15 +3,16 @@
 //
 // Every move keeps a word at another place where the draft has that same word. The kept positions
 // are passed as a slice, which can't grow or shrink, so no move can change how many are kept.
-import ./alignment { Run, changed_gaps, is_selection, run_in_gap }
+import ./alignment { KeptRange, Stretch, changed_gaps, is_selection, run_in_gap }
 import ./boundaries { Boundary }
 import ./draft { WordId }
 
 // A draft as this module sees it. `boundaries[i]` comes before `words[i]`.
 pub data Prose { words: [WordId], boundaries: [Boundary] } where boundaries.size == words.size + 1
 
-pub fn Prose.part(self, run: Run) -> Prose {
-  Prose { words: @words[run.first..run.next], boundaries: @boundaries[run.first..run.next + 1] }
+pub fn Prose.part(self, stretch: Stretch) -> Prose {
+  Stretch { first, next } = stretch
+  Prose { words: @words[first..next], boundaries: @boundaries[first..next + 1] }
 }
 
 // `now` selects the same words as `was`, in the same order, and so just as many.
@@ -30,9 +31,9 @@ pub fn place_edits(prose: Prose, edit kept: [Size], other: Prose, other_kept: [S
   slide(prose, edit kept, changed_gaps(other_kept, other.words.size))
 }
 
-// The draft's sentences that have no changed word, each as a range of indexes into `kept`.
-pub fn unchanged_sentences(prose: Prose, kept: [Size]) -> List<Run> {
-  var sentences = List<Run>(), first: Size? = none
+// The draft's sentences that have no changed word.
+pub fn unchanged_sentences(prose: Prose, kept: [Size]) -> List<KeptRange> {
+  var sentences = List<KeptRange>(), first: Size? = none
   for at, position in kept {
     if prose.starts_sentence(position) {
       first = at
@@ -41,7 +42,7 @@ pub fn unchanged_sentences(prose: Prose, kept: [Size]) -> List<Run> {
     }
 
     if first is some(start) and prose.starts_sentence(position + 1) {
-      sentences.push(Run { first: start, next: at + 1 })
+      sentences.push(KeptRange { first: start, next: at + 1 })
     }
   }
 
@@ -52,7 +53,7 @@ pub fn unchanged_sentences(prose: Prose, kept: [Size]) -> List<Run> {
 // is there too. This turns `It {+rained. Work +}is done.{+ It is done. Go.+}` into
 // `{+It rained. Work is done. +}It is done.{+ Go.+}`. `sentences` are the other draft's unchanged
 // ones.
-fn reunite(prose: Prose, edit kept: [Size], sentences: [Run]) {
+fn reunite(prose: Prose, edit kept: [Size], sentences: [KeptRange]) {
   proved require is_selection(kept, prose.words.size)
   claim keeps_same_words(prose.words, old kept, kept)
 
@@ -75,7 +76,7 @@ fn reunite(prose: Prose, edit kept: [Size], sentences: [Run]) {
 }
 
 // The same, but it leaves alone each sentence that's whole already, and so the edits beside it.
-pub fn reunite_torn(prose: Prose, edit kept: [Size], sentences: [Run]) {
+pub fn reunite_torn(prose: Prose, edit kept: [Size], sentences: [KeptRange]) {
   proved require is_selection(kept, prose.words.size)
   claim keeps_same_words(prose.words, old kept, kept)
 
@@ -83,23 +84,23 @@ pub fn reunite_torn(prose: Prose, edit kept: [Size], sentences: [Run]) {
 }
 
 // Whether the words of the other draft's unchanged sentence are anything but whole sentences here.
-pub fn Prose.is_torn(self, kept: [Size], sentence: Run) -> Bool {
-  place = Run { first: kept[sentence.first], next: kept[sentence.next - 1] + 1 }
+pub fn Prose.is_torn(self, kept: [Size], sentence: KeptRange) -> Bool {
+  place = Stretch { first: kept[sentence.first], next: kept[sentence.next - 1] + 1 }
   place.size() > sentence.size() or not @is_whole_sentences(place)
 }
 
 // The positions that some kept words can take, without passing any others.
-pub fn Prose.room(self, kept: [Size], indexes: Run) -> Run {
-  Run { first: @run(kept, indexes.first).first, next: @run(kept, indexes.next).next }
+pub fn Prose.room(self, kept: [Size], indexes: KeptRange) -> Stretch {
+  Stretch { first: @run(kept, indexes.first).first, next: @run(kept, indexes.next).next }
 }
 
-fn keep_sentence_at(prose: Prose, edit kept: [Size], sentence: Run, position: Size) -> Bool {
+fn keep_sentence_at(prose: Prose, edit kept: [Size], sentence: KeptRange, position: Size) -> Bool {
   proved require is_selection(kept, prose.words.size)
   proved require prose.room(kept, sentence).first <= position
   proved require position + sentence.size() <= prose.room(kept, sentence).next
   claim keeps_same_words(prose.words, old kept, kept)
 
-  prose.is_whole_sentences(Run { first: position, next: position + sentence.size() })
+  prose.is_whole_sentences(Stretch { first: position, next: position + sentence.size() })
     and keep_at(prose, edit kept, sentence.first, sentence.size(), position)
 }
 
@@ -235,7 +236,7 @@ fn move_to_whole_sentences(prose: Prose, edit kept: [Size], gap: Size) -> Bool {
   var later = run
   while kept.get(gap + later.next - run.next) == later.next
       and prose.words[later.first] == prose.words[later.next] {
-    later = Run { first: later.first + 1, next: later.next + 1 }
+    later = Stretch { first: later.first + 1, next: later.next + 1 }
     if prose.is_whole_sentences(later) {
       return keep_at(prose, edit kept, gap, later.first - run.first, run.first)
     }
@@ -244,7 +245,7 @@ fn move_to_whole_sentences(prose: Prose, edit kept: [Size], gap: Size) -> Bool {
   var earlier = run
   while kept.get(gap + earlier.first - run.first - 1) == earlier.first - 1
       and prose.words[earlier.first - 1] == prose.words[earlier.next - 1] {
-    earlier = Run { first: earlier.first - 1, next: earlier.next - 1 }
+    earlier = Stretch { first: earlier.first - 1, next: earlier.next - 1 }
     if prose.is_whole_sentences(earlier) {
       count = run.first - earlier.first
       return keep_at(prose, edit kept, gap - count, count, earlier.next)
@@ -259,7 +260,7 @@ data Rating { is_whole_sentences: Bool, is_replacement: Bool, edge_strength: Int
 
 Rating is Ordered
 
-fn Prose.rating(self, run: Run, is_replacement: Bool) -> Rating {
+fn Prose.rating(self, run: Stretch, is_replacement: Bool) -> Rating {
   Rating {
     is_whole_sentences: @is_whole_sentences(run),
     is_replacement,
@@ -267,15 +268,15 @@ fn Prose.rating(self, run: Run, is_replacement: Bool) -> Rating {
   }
 }
 
-pub fn Prose.is_whole_sentences(self, run: Run) -> Bool {
-  @starts_sentence(run.first) and @starts_sentence(run.next)
+pub fn Prose.is_whole_sentences(self, stretch: Stretch) -> Bool {
+  @starts_sentence(stretch.first) and @starts_sentence(stretch.next)
 }
 
 pub fn Prose.starts_sentence(self, position: Size) -> Bool {
   @boundaries[position] is :sentence | :paragraph
 }
 
-pub fn Prose.run(self, kept: [Size], gap: Size) -> Run { run_in_gap(kept, gap, @words.size) }
+pub fn Prose.run(self, kept: [Size], gap: Size) -> Stretch { run_in_gap(kept, gap, @words.size) }
 
 // If a run starts with the word that follows it, keeps that first one instead, which moves the run
 // into the next gap.

@@ -51,7 +51,7 @@ test "any choice of words keeps the same ones, and only detaching adds a run" (
 
 // Where else a run could start and be whole sentences, if it were shifted over kept words and left
 // the same ones. It tries every place, and shares nothing with the code's moves.
-fn whole_places(prose: Prose, kept: [Size], run: Run) -> List<Int> {
+fn whole_places(prose: Prose, kept: [Size], run: Stretch) -> List<Int> {
   var places = List<Int>()
   for first in 0..=prose.words.size - run.size() {
     next = first + run.size()
@@ -96,7 +96,7 @@ test "a sentence is unchanged only if all of its words are kept" {
   boundaries = [Boundary.paragraph, :word, :sentence, :clause, :word, :sentence, :paragraph]
   prose = Prose { words: [0, 1, 2, 3, 4, 5], boundaries }
   expect unchanged_sentences(prose, [0, 1, 2, 4, 5])
-    == [Run { first: 0, next: 2 }, Run { first: 4, next: 5 }]
-  expect unchanged_sentences(prose, [1, 2, 3, 4]) == [Run { first: 1, next: 4 }]
+    == [KeptRange { first: 0, next: 2 }, KeptRange { first: 4, next: 5 }]
+  expect unchanged_sentences(prose, [1, 2, 3, 4]) == [KeptRange { first: 1, next: 4 }]
   expect unchanged_sentences(prose, [0, 3, 4]).is_empty()
 }

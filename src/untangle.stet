@@ -4,7 +4,7 @@
 //
 // A sentence and its edited neighbors are compared again without that sentence. The result is only
 // taken if it keeps just as many words.
-import ./alignment { Alignment, Run, are_matched }
+import ./alignment { Alignment, KeptRange, Stretch, are_matched }
 import ./myers
 import ./slide { Prose, place_edits }
 
@@ -44,8 +44,8 @@ fn mark_whole(
   edit kept: [Size],
   other: Prose,
   edit other_kept: [Size],
-  sentence: Run,
-  passage: Run,
+  sentence: Stretch,
+  passage: Stretch,
 ) {
   proved require are_matched(prose.words, kept, other.words, other_kept)
   claim are_matched(prose.words, kept, other.words, other_kept)
@@ -55,7 +55,7 @@ fn mark_whole(
   if max(passage.size(), opposite.size()) > max_passage_words { return }
 
   (ours, theirs) = (prose.part(passage), other.part(opposite))
-  cut = Run { first: sentence.first - passage.first, next: sentence.next - passage.first }
+  cut = Stretch { first: sentence.first - passage.first, next: sentence.next - passage.first }
   found = aligned_without(ours, cut, theirs)
   if found.before.size != indexes.size() { return }
 
@@ -73,7 +73,7 @@ fn mark_whole(
 }
 
 // Keeps as many words as it can, but none of those in `cut`.
-fn aligned_without(ours: Prose, cut: Run, theirs: Prose) -> Alignment {
+fn aligned_without(ours: Prose, cut: Stretch, theirs: Prose) -> Alignment {
   require cut.first <= cut.next <= ours.words.size
   claim result.is_valid(ours.words, theirs.words)
 
@@ -116,23 +116,22 @@ fn loose_words(prose: Prose, kept: [Size]) -> Int {
 }
 
 // This leaves out a sentence that's cut off at either end.
-fn sentences_of(prose: Prose) -> List<Run> {
-  var sentences = List<Run>(), first: Size? = none
+fn sentences_of(prose: Prose) -> List<Stretch> {
+  var sentences = List<Stretch>(), first: Size? = none
   for position in 0..prose.words.size + 1 {
     if not prose.starts_sentence(position) { continue }
-    if first is some(start) { sentences.push(Run { first: start, next: position }) }
+    if first is some(start) { sentences.push(Stretch { first: start, next: position }) }
     first = position
   }
 
   sentences
 }
 
-// The kept words among these, as a range of indexes into `kept`.
-fn kept_in(kept: [Size], words: Run) -> Run {
-  Run {
+fn kept_in(kept: [Size], words: Stretch) -> KeptRange {
+  KeptRange {
     first: kept.partition_point(position => position < words.first),
     next: kept.partition_point(position => position < words.next),
   }
 }
 
-fn changed_count(kept: [Size], words: Run) -> Int { words.size() - kept_in(kept, words).size() }
+fn changed_count(kept: [Size], words: Stretch) -> Int { words.size() - kept_in(kept, words).size() }

@@ -5,7 +5,9 @@ import ./draft { Draft, word_ids }
 import ./edits { Marking, Piece, lines_up, text_without, words_in }
 import ./myers
 import ./pairing { pair_edits }
-import ./slide { Prose, place_edits, reunite_torn, unchanged_sentences }
+import ./prose { Prose }
+import ./reunite { reunite_torn }
+import ./slide { place_edits }
 import ./untangle { untangle }
 import ./words { words_of }
 
@@ -50,26 +52,16 @@ pub fn compare(before: Draft, after: Draft, marking: Marking) -> Comparison {
   second = Prose { words: after_ids, boundaries: after_boundaries }
   place_edits(first, edit alignment.before, second, alignment.after)
   place_edits(second, edit alignment.after, first, alignment.before)
-  reunite_both(first, second, edit alignment)
+  reunite_torn(first, second, edit alignment)
 
   untangle(first, edit alignment.before, second, edit alignment.after)
   untangle(second, edit alignment.after, first, edit alignment.before)
   pair_edits(first, second, edit alignment)
-  reunite_both(first, second, edit alignment)
+  reunite_torn(first, second, edit alignment)
 
   kept = alignment.before.size
   Comparison {
     pieces: edits.pieces(before, after, alignment, marking),
     counts: Counts { deleted: before.words.size - kept, inserted: after.words.size - kept },
   }
-}
-
-// Moving either draft's edits can tear a sentence, or make room for one that was torn.
-fn reunite_both(first: Prose, second: Prose, edit alignment: Alignment) {
-  proved require alignment.is_valid(first.words, second.words)
-  claim alignment.is_valid(first.words, second.words)
-  claim alignment.before.size == old alignment.before.size
-
-  reunite_torn(first, edit alignment.before, unchanged_sentences(second, alignment.after))
-  reunite_torn(second, edit alignment.after, unchanged_sentences(first, alignment.before))
 }

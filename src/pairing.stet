@@ -4,7 +4,8 @@
 // Sliding does that too, but it places one draft's edits at a time, and the other's may move later.
 import ./alignment { Alignment, Stretch, is_selection }
 import ./ends { common_head, common_tail }
-import ./slide { Prose, keeps_same_words, move_back, move_forward }
+import ./moves { keeps_same_words, move_back, move_forward }
+import ./prose { Prose }
 
 pub fn pair_edits(first: Prose, second: Prose, edit alignment: Alignment) {
   proved require alignment.is_valid(first.words, second.words)

@@ -1,4 +1,6 @@
 import random
+import ./boundaries { Boundary }
+import ./draft { WordId }
 
 type Word = WordId where it < 3
 data Token { word: Word, boundary: Boundary, is_kept: Bool, is_changed_opposite: Bool }
@@ -89,14 +91,4 @@ test "a run that could slide to whole sentences is left as whole sentences" (see
       is_changed_opposite: rng.below(2) == 0,
     }))
   }
-}
-
-test "a sentence is unchanged only if all of its words are kept" {
-  // There are three sentences, of two words, three and one.
-  boundaries = [Boundary.paragraph, :word, :sentence, :clause, :word, :sentence, :paragraph]
-  prose = Prose { words: [0, 1, 2, 3, 4, 5], boundaries }
-  expect unchanged_sentences(prose, [0, 1, 2, 4, 5])
-    == [KeptRange { first: 0, next: 2 }, KeptRange { first: 4, next: 5 }]
-  expect unchanged_sentences(prose, [1, 2, 3, 4]) == [KeptRange { first: 1, next: 4 }]
-  expect unchanged_sentences(prose, [0, 3, 4]).is_empty()
 }

@@ -6,7 +6,8 @@
 // taken if it keeps just as many words.
 import ./alignment { Alignment, KeptRange, Stretch, are_matched }
 import ./myers
-import ./slide { Prose, place_edits }
+import ./prose { Prose }
+import ./slide { place_edits }
 
 // A longer passage is left as it is, since comparing it again could take longer than the search
 // did.
@@ -17,7 +18,7 @@ pub fn untangle(prose: Prose, edit kept: [Size], other: Prose, edit other_kept: 
   proved require are_matched(prose.words, kept, other.words, other_kept)
   claim are_matched(prose.words, kept, other.words, other_kept)
 
-  sentences = sentences_of(prose)
+  sentences = prose.sentences()
   for at, sentence in sentences {
     indexes = kept_in(kept, sentence)
     if indexes.size() == sentence.size() and not other.is_torn(other_kept, indexes) { continue }
@@ -106,25 +107,13 @@ fn clarity(ours: Prose, theirs: Prose, alignment: Alignment) -> Clarity {
 }
 
 fn marked_sentences(prose: Prose, kept: [Size]) -> Size {
-  sentences_of(prose).count(sentence => kept_in(kept, sentence).size() == 0)
+  prose.sentences().count(sentence => kept_in(kept, sentence).size() == 0)
 }
 
 // How many words are in the runs that aren't whole sentences.
 fn loose_words(prose: Prose, kept: [Size]) -> Int {
   runs = List.filled_by(kept.size + 1, gap => prose.run(kept, gap))
   runs.sum(run => if prose.is_whole_sentences(run) { 0 } else { run.size() })
-}
-
-// This leaves out a sentence that's cut off at either end.
-fn sentences_of(prose: Prose) -> List<Stretch> {
-  var sentences = List<Stretch>(), first: Size? = none
-  for position in 0..prose.words.size + 1 {
-    if not prose.starts_sentence(position) { continue }
-    if first is some(start) { sentences.push(Stretch { first: start, next: position }) }
-    first = position
-  }
-
-  sentences
 }
 
 fn kept_in(kept: [Size], words: Stretch) -> KeptRange {

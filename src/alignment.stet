@@ -4,21 +4,14 @@ pub data Alignment { before: List<Size> = [], after: List<Size> = [] }
 
 // The kept words are the same in both drafts, and in the same order.
 pub spec fn Alignment.is_valid<T: Equal>(self, before: [T], after: [T]) -> Bool {
-  are_matched(before, @before, after, @after)
+  @before.size == @after.size
+    and is_selection(@before, before.size)
+    and is_selection(@after, after.size)
+    and every k in 0..@before.size { before[@before[k]] == after[@after[k]] }
 }
 
-// The same, for an alignment's two lists, whichever draft comes first.
-pub spec fn are_matched<T: Equal>(
-  words: [T],
-  kept: [Size],
-  others: [T],
-  other_kept: [Size],
-) -> Bool {
-  kept.size == other_kept.size
-    and is_selection(kept, words.size)
-    and is_selection(other_kept, others.size)
-    and every k in 0..kept.size { words[kept[k]] == others[other_kept[k]] }
-}
+// Makes it the alignment of the second draft with the first.
+pub fn Alignment.swap_drafts(edit self) { swap(edit @before, edit @after) }
 
 // The positions rise, and are all below `limit`.
 pub spec fn is_selection(kept: [Size], limit: Int) -> Bool {

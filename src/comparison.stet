@@ -4,11 +4,8 @@ import ./boundaries { boundaries }
 import ./draft { Draft, word_ids }
 import ./edits { Marking, Piece, lines_up, text_without, words_in }
 import ./myers
-import ./pairing { pair_edits }
+import ./placing { place_edits }
 import ./prose { Prose }
-import ./reunite { reunite_torn }
-import ./slide { place_edits }
-import ./untangle { untangle }
 import ./words { words_of }
 
 // How many words a method deletes and inserts.
@@ -31,7 +28,7 @@ pub fn compare(before: Draft, after: Draft, marking: Marking) -> Comparison {
   claim words_in(result.pieces, :inserted) == result.counts.inserted
   claim words_in(result.pieces, :kept) == before.words.size - result.counts.deleted
 
-  // Sliding leaves the counts as the search found them.
+  // Placing the edits leaves the counts as the search found them.
   claim result.counts.deleted == before.words.size - kept_by_search(before, after)
   claim result.counts.inserted == after.words.size - kept_by_search(before, after)
 
@@ -50,14 +47,7 @@ pub fn compare(before: Draft, after: Draft, marking: Marking) -> Comparison {
   after_boundaries = boundaries(after)
   first = Prose { words: before_ids, boundaries: before_boundaries }
   second = Prose { words: after_ids, boundaries: after_boundaries }
-  place_edits(first, edit alignment.before, second, alignment.after)
-  place_edits(second, edit alignment.after, first, alignment.before)
-  reunite_torn(first, second, edit alignment)
-
-  untangle(first, edit alignment.before, second, edit alignment.after)
-  untangle(second, edit alignment.after, first, edit alignment.before)
-  pair_edits(first, second, edit alignment)
-  reunite_torn(first, second, edit alignment)
+  place_edits(first, second, edit alignment)
 
   kept = alignment.before.size
   Comparison {

@@ -1,12 +1,22 @@
 // Moves ambiguous edits to where they read best, as from `The {+bird flew. The +}dog ran.` to
 // `{+The bird flew. +}The dog ran.`
-import ./alignment { Stretch, changed_gaps, is_selection }
+import ./alignment { Alignment, Stretch, changed_gaps, is_selection }
 import ./moves { keep_at, keeps_same_words, move_back, move_forward }
 import ./prose { Prose }
 import ./reunite { reunite }
 
-// Moves one draft's changed words to where they read best beside the other's.
-pub fn place_edits(prose: Prose, edit kept: [Size], other: Prose, other_kept: [Size]) {
+// Places the first draft's edits, and then the second's beside them.
+pub fn slide_edits(first: Prose, second: Prose, edit alignment: Alignment) {
+  proved require alignment.is_valid(first.words, second.words)
+  claim alignment.is_valid(first.words, second.words)
+  claim alignment.before.size == old alignment.before.size
+
+  slide_draft(first, edit alignment.before, second, alignment.after)
+  slide_draft(second, edit alignment.after, first, alignment.before)
+}
+
+// Reuniting comes first, since it may split a run that sliding can join again.
+fn slide_draft(prose: Prose, edit kept: [Size], other: Prose, other_kept: [Size]) {
   proved require is_selection(kept, prose.words.size)
   claim keeps_same_words(prose.words, old kept, kept)
 

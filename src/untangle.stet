@@ -4,36 +4,51 @@
 //
 // A sentence and its edited neighbors are compared again without that sentence. The result is only
 // taken if it keeps just as many words.
-import ./alignment { Alignment, KeptRange, Stretch, are_matched }
+import ./alignment { Alignment, KeptRange, Stretch }
 import ./myers
 import ./prose { Prose }
-import ./slide { place_edits }
+import ./slide { slide_edits }
 
 // A longer passage is left as it is, since comparing it again could take longer than the search
 // did.
 const max_passage_words = 5000
 
-// Marks sentences of `prose` whole.
-pub fn untangle(prose: Prose, edit kept: [Size], other: Prose, edit other_kept: [Size]) {
-  proved require are_matched(prose.words, kept, other.words, other_kept)
-  claim are_matched(prose.words, kept, other.words, other_kept)
+// Looks for cut sentences in the first draft, and then for new ones in the second.
+pub fn untangle(first: Prose, second: Prose, edit alignment: Alignment) {
+  proved require alignment.is_valid(first.words, second.words)
+  claim alignment.is_valid(first.words, second.words)
+  claim alignment.before.size == old alignment.before.size
 
-  sentences = prose.sentences()
+  untangle_first(first, second, edit alignment)
+  alignment.swap_drafts()
+  untangle_first(second, first, edit alignment)
+  alignment.swap_drafts()
+}
+
+// Marks sentences of `first` whole.
+fn untangle_first(first: Prose, second: Prose, edit alignment: Alignment) {
+  proved require alignment.is_valid(first.words, second.words)
+  claim alignment.is_valid(first.words, second.words)
+  claim alignment.before.size == old alignment.before.size
+
+  sentences = first.sentences()
   for at, sentence in sentences {
-    indexes = kept_in(kept, sentence)
-    if indexes.size() == sentence.size() and not other.is_torn(other_kept, indexes) { continue }
+    indexes = kept_in(alignment.before, sentence)
+    if indexes.size() == sentence.size() and not second.is_torn(alignment.after, indexes) {
+      continue
+    }
 
     var passage = copy sentence
-    if sentences.get(at - 1) is some(earlier) and changed_count(kept, earlier) > 0 {
+    if sentences.get(at - 1) is some(earlier) and changed_count(alignment.before, earlier) > 0 {
       passage.first = earlier.first
     }
 
-    if sentences.get(at + 1) is some(later) and changed_count(kept, later) > 0 {
+    if sentences.get(at + 1) is some(later) and changed_count(alignment.before, later) > 0 {
       passage.next = later.next
     }
 
-    if sentence.size() <= changed_count(kept, passage) < passage.size() {
-      mark_whole(prose, edit kept, other, edit other_kept, sentence, passage)
+    if sentence.size() <= changed_count(alignment.before, passage) < passage.size() {
+      mark_whole(first, second, edit alignment, sentence, passage)
     }
   }
 }
@@ -41,35 +56,35 @@ pub fn untangle(prose: Prose, edit kept: [Size], other: Prose, edit other_kept: 
 // Keeps other words of the passage in place of the sentence's, if there are any and that reads
 // better.
 fn mark_whole(
-  prose: Prose,
-  edit kept: [Size],
-  other: Prose,
-  edit other_kept: [Size],
+  first: Prose,
+  second: Prose,
+  edit alignment: Alignment,
   sentence: Stretch,
   passage: Stretch,
 ) {
-  proved require are_matched(prose.words, kept, other.words, other_kept)
-  claim are_matched(prose.words, kept, other.words, other_kept)
+  proved require alignment.is_valid(first.words, second.words)
+  claim alignment.is_valid(first.words, second.words)
+  claim alignment.before.size == old alignment.before.size
 
-  indexes = kept_in(kept, passage)
-  opposite = other.room(other_kept, indexes)
+  indexes = kept_in(alignment.before, passage)
+  opposite = second.room(alignment.after, indexes)
   if max(passage.size(), opposite.size()) > max_passage_words { return }
 
-  (ours, theirs) = (prose.part(passage), other.part(opposite))
+  (ours, theirs) = (first.part(passage), second.part(opposite))
   cut = Stretch { first: sentence.first - passage.first, next: sentence.next - passage.first }
   found = aligned_without(ours, cut, theirs)
   if found.before.size != indexes.size() { return }
 
   current = Alignment {
-    before: kept[indexes.first..indexes.next].map(position => position - passage.first),
-    after: other_kept[indexes.first..indexes.next].map(position => position - opposite.first),
+    before: alignment.before[indexes.first..indexes.next].map(at => at - passage.first),
+    after: alignment.after[indexes.first..indexes.next].map(at => at - opposite.first),
   }
 
   if clarity(ours, theirs, found) <= clarity(ours, theirs, current) { return }
 
   for i in 0..indexes.size() {
-    kept[indexes.first + i] = passage.first + found.before[i]
-    other_kept[indexes.first + i] = opposite.first + found.after[i]
+    alignment.before[indexes.first + i] = passage.first + found.before[i]
+    alignment.after[indexes.first + i] = opposite.first + found.after[i]
   }
 }
 
@@ -83,8 +98,7 @@ fn aligned_without(ours: Prose, cut: Stretch, theirs: Prose) -> Alignment {
   rest = Prose { words, boundaries }
 
   var found = myers.align(words, theirs.words)
-  place_edits(rest, edit found.before, theirs, found.after)
-  place_edits(theirs, edit found.after, rest, found.before)
+  slide_edits(rest, theirs, edit found)
   Alignment {
     before: found.before.map(at => if at < cut.first { at } else { at + cut.size() }),
     after: found.after,

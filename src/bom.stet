@@ -1,7 +1,7 @@
 // One UTF-8 byte-order mark (BOM) at the very start of a file is no part of any word.
 part proofs/bom
 
-import ./edits { Change, Marking }
+import ./edits { PieceKind, Marking }
 import ./markup { read_back, reads_back }
 
 pub const bom_bytes: [u8] = [0xef, 0xbb, 0xbf]
@@ -19,7 +19,7 @@ pub fn with_boms(take markup: List<u8>, before: [u8], after: [u8], marking: Mark
   claim reads_back(result, before, after, words_only)
   claim markup_body(result, words_only) == old markup
 
-  start = opening(bom_change(before, after, marking))
+  start = opening(bom_kind(before, after, marking))
   markup.replace_range(0, 0, copy start.bytes)
   proof reads_opening(markup, :deleted)
   proof reads_opening(markup, :inserted)
@@ -27,7 +27,7 @@ pub fn with_boms(take markup: List<u8>, before: [u8], after: [u8], marking: Mark
 }
 
 // How the files' BOMs are shown. It's none if they aren't.
-pub fn bom_change(before: [u8], after: [u8], marking: Marking) -> Change? {
+pub fn bom_kind(before: [u8], after: [u8], marking: Marking) -> PieceKind? {
   match (before.starts_with(bom_bytes), after.starts_with(bom_bytes), marking) {
     (false, false, _) | (true, false, :words_only) => none
     (true, true, _) | (false, true, :words_only) => :kept
@@ -36,7 +36,7 @@ pub fn bom_change(before: [u8], after: [u8], marking: Marking) -> Change? {
   }
 }
 
-table opening(change: Change?) -> Str {
+table opening(kind: PieceKind?) -> Str {
   none            => ""
   some(:kept)     => "\u{feff}"
   some(:deleted)  => "[-\u{feff}-]"

@@ -5,7 +5,9 @@ import ./markup { marked_up }
 
 fn grouped(before: Str, after: Str, marking: Marking = :all_changes) -> Text {
   pieces = compare(Draft.split(before), Draft.split(after), marking).pieces
-  groups_of(pieces).map(group => marked_up(pieces[group.first..group.next]).utf8_lossy()).join("|")
+  changes_in(pieces)
+    .map(change => marked_up(pieces[change.first..change.next]).utf8_lossy())
+    .join("|")
 }
 
 test grouped {

@@ -1,7 +1,7 @@
 import random
 import ./alignment { Stretch, run_in_gap }
 import ./changes { Changes }
-import ./edits { Change }
+import ./edits { PieceKind }
 import ./markup { marked_up }
 import ./old_comparer { OldComparer }
 import ./samples { Fragment, joined, reading, word_list }
@@ -207,11 +207,11 @@ fn any_sentence_or_heading(edit rng: random.Rng) -> Text {
 }
 
 // The positions of one draft's unmarked words. `own` is how its other words are marked.
-fn kept_positions(pieces: [Piece], own: Change) -> List<Size> {
+fn kept_positions(pieces: [Piece], own: PieceKind) -> List<Size> {
   var kept = List<Size>(), position: Size = 0
-  for piece in pieces.filter(piece => piece.change == :kept or piece.change == own) {
+  for piece in pieces.filter(piece => piece.kind == :kept or piece.kind == own) {
     for _ in word_list(piece.text) {
-      if piece.change == :kept { kept.push(position) }
+      if piece.kind == :kept { kept.push(position) }
       position += 1
     }
   }
@@ -414,7 +414,7 @@ fn blank_lines(spacing: [u8]) -> (Bool, Bool) {
 }
 
 fn blank_lines_between_words(pieces: [Piece]) -> List<(Bool, Bool)> {
-  text = pieces.filter(piece => piece.change != :inserted).flat_map(piece => piece.text)
+  text = pieces.filter(piece => piece.kind != :inserted).flat_map(piece => piece.text)
   draft = Draft.split(text)
   List.filled_by(max(draft.words.size - 1, 0), position => blank_lines(draft.spacing(position + 1)))
 }
@@ -422,16 +422,16 @@ fn blank_lines_between_words(pieces: [Piece]) -> List<(Bool, Bool)> {
 // A mark that's only white space has to be beside one with words, and a break has to depend on it.
 fn check_marked_spacing(pieces: [Piece]) {
   for at, piece in pieces {
-    if piece.change == :kept or word_list(piece.text).size > 0 { continue }
+    if piece.kind == :kept or word_list(piece.text).size > 0 { continue }
 
-    beside = pieces[if piece.change == :deleted { at + 1 } else { at - 1 }]
-    expect beside.change != :kept and word_list(beside.text).size > 0
+    beside = pieces[if piece.kind == :deleted { at + 1 } else { at - 1 }]
+    expect beside.kind != :kept and word_list(beside.text).size > 0
 
     var unmarked = copy pieces
-    unmarked[at].change = if piece.change == :deleted { :inserted } else { :kept }
+    unmarked[at].kind = if piece.kind == :deleted { :inserted } else { :kept }
     if blank_lines_between_words(unmarked).size < blank_lines_between_words(pieces).size {
       // Two words have run together, so the insertion's own leading space would part them.
-      unmarked[at] = Piece { change: :kept, text: Draft.split(beside.text).spacing(0) }
+      unmarked[at] = Piece { kind: :kept, text: Draft.split(beside.text).spacing(0) }
     }
 
     expect blank_lines_between_words(unmarked) != blank_lines_between_words(pieces)

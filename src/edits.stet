@@ -10,8 +10,9 @@ import ./words {
   words_join_around, words_of,
 }
 
-pub type Change = kept | deleted | inserted
-pub data Piece { change: Change, text: [u8] }
+// A piece that isn't kept is printed as a mark.
+pub type PieceKind = kept | deleted | inserted
+pub data Piece { kind: PieceKind, text: [u8] }
 
 // With `words_only`, white space that has changed by itself is shown as the second draft has it,
 // with no marks. The first draft's words can still be read back, and its paragraph breaks at the
@@ -20,13 +21,13 @@ pub type Marking = all_changes | words_only
 
 // Leaving out the insertions gives the text that the edits apply to. Leaving out the deletions
 // gives the result of applying them.
-pub spec fn text_without(pieces: [Piece], skipped: Change) -> [u8] {
-  pieces.flat_map(piece => if piece.change == skipped { [] } else { piece.text })
+pub spec fn text_without(pieces: [Piece], skipped: PieceKind) -> [u8] {
+  pieces.flat_map(piece => if piece.kind == skipped { [] } else { piece.text })
 }
 
 // How many words are in the pieces of one kind.
-pub spec fn words_in(pieces: [Piece], change: Change) -> Int {
-  pieces.sum(piece => if piece.change == change { words_of(piece.text).size } else { 0 })
+pub spec fn words_in(pieces: [Piece], kind: PieceKind) -> Int {
+  pieces.sum(piece => if piece.kind == kind { words_of(piece.text).size } else { 0 })
 }
 
 // The kept words have the same bytes in both drafts, and are in the same order.
@@ -106,20 +107,20 @@ pub fn pieces(before: Draft, after: Draft, alignment: Alignment, marking: Markin
   pieces
 }
 
-fn add(edit pieces: List<Piece>, change: Change, text: [u8]) {
+fn add(edit pieces: List<Piece>, kind: PieceKind, text: [u8]) {
   from text
 
-  claim every skipped: Change {
+  claim every skipped: PieceKind {
     text_without(pieces, skipped)
-      == text_without(old pieces, skipped) + if change == skipped { [] } else { text }
+      == text_without(old pieces, skipped) + if kind == skipped { [] } else { text }
   }
 
-  claim every counted: Change {
+  claim every counted: PieceKind {
     words_in(pieces, counted)
-      == words_in(old pieces, counted) + if change == counted { words_of(text).size } else { 0 }
+      == words_in(old pieces, counted) + if kind == counted { words_of(text).size } else { 0 }
   }
 
-  if not text.is_empty() { pieces.push(Piece { change, text }) }
+  if not text.is_empty() { pieces.push(Piece { kind, text }) }
 }
 
 // All the bytes between two kept words, which begin at the offset `start`. If there's no changed

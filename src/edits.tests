@@ -11,7 +11,7 @@ fn described(before_text: Str, after_text: Str) -> Text {
   before = Draft.split(before_text)
   after = Draft.split(after_text)
   found = pieces(before, after, aligned(before, after), :all_changes)
-  found.map(piece => "{piece.change.name}({piece.text.utf8_lossy()})").join(" ")
+  found.map(piece => "{piece.kind.name}({piece.text.utf8_lossy()})").join(" ")
 }
 
 test described {
@@ -25,8 +25,8 @@ test described {
   "a\n", "a"           => "kept(a) deleted(\n)"
 }
 
-fn words_in(found: [Piece], change: Change) -> Int {
-  found.sum(piece => if piece.change == change { Draft.split(piece.text).words.size } else { 0 })
+fn words_in(found: [Piece], kind: PieceKind) -> Int {
+  found.sum(piece => if piece.kind == kind { Draft.split(piece.text).words.size } else { 0 })
 }
 
 test "the edits turn the first draft into the second, and hold just the changed words" (
@@ -42,8 +42,8 @@ test "the edits turn the first draft into the second, and hold just the changed 
 
   var unread = before_text[..], applied = List<u8>()
   for piece in found {
-    if piece.change != :inserted { unread = try unread.strip_prefix(piece.text) }
-    if piece.change != :deleted { applied.extend(piece.text) }
+    if piece.kind != :inserted { unread = try unread.strip_prefix(piece.text) }
+    if piece.kind != :deleted { applied.extend(piece.text) }
   }
 
   expect unread.is_empty() and applied == after_text
@@ -63,17 +63,17 @@ test "without spacing changes, the words and the second draft are as they were" 
   exact = pieces(before, after, aligned(before, after), :all_changes)
   quiet = pieces(before, after, aligned(before, after), :words_only)
 
-  expect quiet.filter(piece => piece.change != :deleted).flat_map(piece => piece.text) == after_text
-  first = quiet.filter(piece => piece.change != :inserted).flat_map(piece => piece.text)
+  expect quiet.filter(piece => piece.kind != :deleted).flat_map(piece => piece.text) == after_text
+  first = quiet.filter(piece => piece.kind != :inserted).flat_map(piece => piece.text)
   expect word_list(first) == word_list(before_text)
 
-  marks = quiet.filter(piece => piece.change != :kept and word_list(piece.text).size > 0)
-  worded = exact.filter(piece => piece.change != :kept and Draft.split(piece.text).words.size > 0)
-  expect marks.map(piece => piece.change) == worded.map(piece => piece.change)
+  marks = quiet.filter(piece => piece.kind != :kept and word_list(piece.text).size > 0)
+  worded = exact.filter(piece => piece.kind != :kept and Draft.split(piece.text).words.size > 0)
+  expect marks.map(piece => piece.kind) == worded.map(piece => piece.kind)
   for at, mark in marks {
     // An insertion may leave the white space at its start unmarked.
     whole = worded[at].text
     expect mark.text == whole
-      or (mark.change == :inserted and mark.text == whole[Draft.split(whole).words[0].start..])
+      or (mark.kind == :inserted and mark.text == whole[Draft.split(whole).words[0].start..])
   }
 }

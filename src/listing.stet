@@ -2,9 +2,9 @@
 part proofs/listing
 
 import ./boundaries { line_ends }
-import ./changes { Changes, change_count, count_grows, group_start }
+import ./changes { Changes, change_count, count_grows, previous_end }
 import ./draft { Draft }
-import ./edits { Change, Piece }
+import ./edits { PieceKind, Piece }
 import ./markup { add_escaped, after_mark, marks }
 import ./words { first_words, is_spacing, last_words, word_count }
 
@@ -28,7 +28,7 @@ spec fn numbered_marks(pieces: [Piece], bom_count: Int) -> [ListedMark] {
 }
 
 // A mark in the list of changes, with the digits that its line starts with.
-spec data ListedMark { number: [u8], change: Change, text: [u8] }
+spec data ListedMark { number: [u8], kind: PieceKind, text: [u8] }
 
 // What a reader of the list has found so far, and where they are.
 spec data ListReading {
@@ -36,7 +36,7 @@ spec data ListReading {
   marks: [ListedMark] = [],
   number: [u8] = [],
   is_in_number: Bool = true,
-  inside: Change = :kept,
+  inside: PieceKind = :kept,
   text: [u8] = [],     // Of the mark that's open.
   previous: u8 = ' ',  // The byte before, if a mark could start or end with it.
   escape: [u8] = [],   // The backslash and what follows it, until the escape is complete.
@@ -65,7 +65,7 @@ spec fn ListReading.after(self, byte: u8) -> ListReading {
   inside = after_mark(@inside, @previous, byte)
     else return ListReading { ..next, text: @text + [byte], previous: byte }
 
-  mark = ListedMark { number: @number, change: @inside, text: @text[..max(@text.size - 1, 0)] }
+  mark = ListedMark { number: @number, kind: @inside, text: @text[..max(@text.size - 1, 0)] }
   ListReading {
     ..next,
     inside,
@@ -106,27 +106,27 @@ pub fn listed(changes: Changes, before: Draft, after: Draft) -> List<u8> {
 
   spec bom_count = Int(changes.marked_bom() is not none)
   var out = List<u8>()
-  if changes.marked_bom() is some(change) {
-    start_line(edit out, 1, "byte-order mark {change.name}")
+  if changes.marked_bom() is some(kind) {
+    start_line(edit out, 1, "byte-order mark {kind.name}")
     out.push('\n')
   }
 
   old_lines = line_numbers(changes, before, :deleted)
   new_lines = line_numbers(changes, after, :inserted)
-  for at, group in changes.groups {
+  for at, change in changes.in_body {
     invariant has_no_control_bytes(out)
     invariant read_list(out) == ListReading {
       lines: bom_count + at,
-      marks: numbered_marks(changes.pieces[..group_start(changes.groups, at)], bom_count),
+      marks: numbered_marks(changes.pieces[..previous_end(changes.in_body, at)], bom_count),
     }
 
-    proof has_no_marks(changes.pieces, group_start(changes.groups, at), group.first, bom_count)
+    proof has_no_marks(changes.pieces, previous_end(changes.in_body, at), change.first, bom_count)
     leading = changes.unmarked_text(at)
     trailing = changes.unmarked_text(at + 1)
 
     start_line(edit out, changes.number(at), "line {new_lines[at]} (was {old_lines[at]}): ")
-    add_on_one_line(edit out, Piece { change: :kept, text: last_words(leading, context_words) })
-    for i in group.first..group.next {
+    add_on_one_line(edit out, Piece { kind: :kept, text: last_words(leading, context_words) })
+    for i in change.first..change.next {
       invariant is_in_line(out, :kept) and has_no_control_bytes(out)
       invariant read_list(out).has_found(
         bom_count + at,
@@ -134,16 +134,16 @@ pub fn listed(changes: Changes, before: Draft, after: Draft) -> List<u8> {
         numbered_marks(changes.pieces[..i], bom_count),
       )
 
-      proof count_grows(changes.pieces, group.first + 1, i + 1)
-      proof count_grows(changes.pieces, i + 1, group.next)
+      proof count_grows(changes.pieces, change.first + 1, i + 1)
+      proof count_grows(changes.pieces, i + 1, change.next)
       add_on_one_line(edit out, changes.pieces[i])
     }
 
-    add_on_one_line(edit out, Piece { change: :kept, text: first_words(trailing, context_words) })
+    add_on_one_line(edit out, Piece { kind: :kept, text: first_words(trailing, context_words) })
     out.push('\n')
   }
 
-  spec end = group_start(changes.groups, changes.groups.size)
+  spec end = previous_end(changes.in_body, changes.in_body.size)
   proof has_no_marks(changes.pieces, end, changes.pieces.size, bom_count)
   out
 }
@@ -174,7 +174,7 @@ fn add_on_one_line(edit out: List<u8>, piece: Piece) {
   claim read_list(out)
     .has_found(start.lines, start.number, start.marks + as_listed(piece, start.number))
 
-  around = marks(piece.change) else {
+  around = marks(piece.kind) else {
     for byte in piece.text {
       invariant is_in_line(out, :kept)
       invariant read_list(out).has_found(start.lines, start.number, start.marks)
@@ -192,7 +192,7 @@ fn add_on_one_line(edit out: List<u8>, piece: Piece) {
   proof reads_pair(out, around.open)
   out.extend(around.open)
   for at, byte in piece.text {
-    invariant is_in_line(out, piece.change) and read_list(out).text == piece.text[..at]
+    invariant is_in_line(out, piece.kind) and read_list(out).text == piece.text[..at]
     invariant read_list(out).has_found(start.lines, start.number, start.marks)
 
     proof reads_pair(out, ['\\', escape_letter(byte) else byte])
@@ -237,19 +237,19 @@ table escape_letter(byte: u8) -> u8? {
   else   => none
 }
 
-// For each group, the line of the draft's first word at or after its start, or else of its last
+// For each change, the line of the draft's first word at or after its start, or else of its last
 // word. `own` is how this draft's changed words are marked. It goes by words and not by bytes,
 // since with --words-only the pieces don't have the first draft's spacing.
-fn line_numbers(changes: Changes, draft: Draft, own: Change) -> List<Size> {
+fn line_numbers(changes: Changes, draft: Draft, own: PieceKind) -> List<Size> {
   var lines = List<Size>()
   var done: Size = 0, words_done: Size = 0  // How many pieces were passed, and words in them.
   var offset: Size = 0, line: Size = 1      // The last word that was looked up.
-  for group in changes.groups {
-    for piece in changes.pieces[done..group.first] {
-      if piece.change == :kept or piece.change == own { words_done += word_count(piece.text) }
+  for change in changes.in_body {
+    for piece in changes.pieces[done..change.first] {
+      if piece.kind == :kept or piece.kind == own { words_done += word_count(piece.text) }
     }
 
-    done = group.first
+    done = change.first
     if (draft.words.get(words_done) else draft.words.last()) is some(word) {
       line += line_ends(draft.text[offset..word.start])
       offset = word.start

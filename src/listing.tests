@@ -30,9 +30,9 @@ test "a line is that of the next word, or else of the last, or else 1" {
 
 fn on_one_line(kept: Str, deleted: Str, inserted: Str) -> Text {
   var out = List<u8>()
-  add_on_one_line(edit out, Piece { change: :kept, text: kept })
-  add_on_one_line(edit out, Piece { change: :deleted, text: deleted })
-  add_on_one_line(edit out, Piece { change: :inserted, text: inserted })
+  add_on_one_line(edit out, Piece { kind: :kept, text: kept })
+  add_on_one_line(edit out, Piece { kind: :deleted, text: deleted })
+  add_on_one_line(edit out, Piece { kind: :inserted, text: inserted })
   out.utf8_lossy()
 }
 
@@ -49,8 +49,8 @@ test "every other control byte is written in hex, marked or not, and no other by
     if is_spacing(byte) or byte == '\\' { continue }
 
     var out = List<u8>()
-    for change in Change.all {
-      add_on_one_line(edit out, Piece { change, text: ['a', byte, 'a'] })
+    for kind in PieceKind.all {
+      add_on_one_line(edit out, Piece { kind, text: ['a', byte, 'a'] })
     }
 
     written: List<u8> = if code < 32 or code == 127 { concat([`\x`, code.hex(2)]) } else { [byte] }
@@ -64,6 +64,6 @@ test "a draft's own spelling of such a byte is told apart from it" {
 
 test "white space that's in two pieces is still one space" {
   var out = List<u8>()
-  for text in ["a \n", "\t b"] { add_on_one_line(edit out, Piece { change: :kept, text }) }
+  for text in ["a \n", "\t b"] { add_on_one_line(edit out, Piece { kind: :kept, text }) }
   expect out == "a b"
 }

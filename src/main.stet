@@ -4,7 +4,7 @@
 // that's saved in FILE instead. The counts go to standard error.
 import cli
 import io
-import ./bom { bom_change, with_boms, without_bom }
+import ./bom { bom_kind, with_boms, without_bom }
 import ./changes { Changes }
 import ./comparison { compare }
 import ./confirm { confirm }
@@ -78,7 +78,7 @@ fn main() -> u8 {
   marking = options.marking()
   found = compare(before, after, marking)
 
-  bom = bom_change(before_text, after_text, marking)
+  bom = bom_kind(before_text, after_text, marking)
   output = match request {
     :markup => {
       markup = with_boms(marked_up(found.pieces), before_text, after_text, marking)

@@ -1,24 +1,24 @@
 // Writes edits as text: `The [-tenant-]{+landlord+} pays`.
 part proofs/markup
 
-import ./edits { Change, Piece, text_without, words_in }
+import ./edits { PieceKind, Piece, text_without, words_in }
 import ./words { words_join, words_of }
 
-// The two bytes that open a change, and the two that close it.
+// The two bytes that open a mark, and the two that close it.
 pub data Marks { open: [u8; 2], close: [u8; 2] }
 
 const deletion = Marks { open: ['[', '-'], close: ['-', ']'] }
 const insertion = Marks { open: ['{', '+'], close: ['+', '}'] }
 
-pub table marks(change: Change) -> Marks? {
+pub table marks(kind: PieceKind) -> Marks? {
   :kept     => none
   :deleted  => deletion
   :inserted => insertion
 }
 
-// How to read the markup, from left to right, leaving out one kind of change. It spells the marks
+// How to read the markup, from left to right, leaving out one kind of mark. It spells the marks
 // itself, so that a slip in the code's can't go unnoticed.
-pub spec fn read_back(markup: [u8], skipped: Change, inside: Change) -> [u8] {
+pub spec fn read_back(markup: [u8], skipped: PieceKind, inside: PieceKind) -> [u8] {
   if markup.size == 0 { return [] }
   if markup.size >= 2 and after_mark(inside, markup[0], markup[1]) is some(next) {
     return read_back(markup[2..], skipped, next)
@@ -35,22 +35,22 @@ pub spec fn reads_back(markup: [u8], before: [u8], after: [u8], words_only: Bool
 }
 
 // How many words a reader finds inside the marks of one kind.
-pub spec fn marked_words(markup: [u8], change: Change) -> Int {
-  words_of(marked_text(markup, change, :kept)).size
+pub spec fn marked_words(markup: [u8], kind: PieceKind) -> Int {
+  words_of(marked_text(markup, kind, :kept)).size
 }
 
 // The text of those marks, with a space after each.
-spec fn marked_text(markup: [u8], change: Change, inside: Change) -> [u8] {
+spec fn marked_text(markup: [u8], kind: PieceKind, inside: PieceKind) -> [u8] {
   if markup.size == 0 { return [] }
   if markup.size >= 2 and after_mark(inside, markup[0], markup[1]) is some(next) {
-    return (if inside == change { [' '] } else { [] }) + marked_text(markup[2..], change, next)
+    return (if inside == kind { [' '] } else { [] }) + marked_text(markup[2..], kind, next)
   }
 
   at = if markup.size >= 2 and markup[0] == '\\' { 1 } else { 0 }
-  (if inside == change { [markup[at]] } else { [] }) + marked_text(markup[at + 1..], change, inside)
+  (if inside == kind { [markup[at]] } else { [] }) + marked_text(markup[at + 1..], kind, inside)
 }
 
-pub spec fn after_mark(inside: Change, first: u8, second: u8) -> Change? {
+pub spec fn after_mark(inside: PieceKind, first: u8, second: u8) -> PieceKind? {
   match (inside, first, second) {
     (:kept, '[', '-') => :deleted
     (:kept, '{', '+') => :inserted
@@ -69,7 +69,7 @@ pub fn marked_up(pieces: [Piece]) -> List<u8> {
   for at, piece in pieces {
     invariant out == written(pieces[..at])
 
-    if marks(piece.change) is some(around) {
+    if marks(piece.kind) is some(around) {
       out.extend(around.open)
       add_escaped(edit out, piece.text)
       out.extend(around.close)

@@ -1,8 +1,8 @@
 fn shown(kept: Str, deleted: Str, inserted: Str) -> Text {
   pieces = [
-    Piece { change: :kept, text: kept },
-    Piece { change: :deleted, text: deleted },
-    Piece { change: :inserted, text: inserted },
+    Piece { kind: :kept, text: kept },
+    Piece { kind: :deleted, text: deleted },
+    Piece { kind: :inserted, text: inserted },
   ]
   marked_up(pieces).utf8_lossy()
 }
@@ -15,6 +15,5 @@ test shown {
 }
 
 test "a mark can't form across two pieces" {
-  expect marked_up([Piece { change: :kept, text: "[" }, Piece { change: :kept, text: "-" }])
-    == `[\-`
+  expect marked_up([Piece { kind: :kept, text: "[" }, Piece { kind: :kept, text: "-" }]) == `[\-`
 }

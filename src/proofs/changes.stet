@@ -1,34 +1,34 @@
 // Why a change is taken whole, and why no choice of changes runs two words together.
 part of changes
 
-// Each mark is in the group that has its number, and in no other.
-spec fn are_groups(groups: [Group], pieces: [Piece]) -> Bool {
-  groups.size == change_count(pieces)
-    and (every k in 0..groups.size {
-      group_start(groups, k) <= groups[k].first < groups[k].next <= pieces.size
-        and change_count(pieces[..groups[k].first]) == k
-        and change_count(pieces[..groups[k].first + 1]) == k + 1
-        and change_count(pieces[..groups[k].next]) == k + 1
-        and is_unmarked(pieces, group_start(groups, k), groups[k].first)
+// Each mark is in the change that has its number, and in no other.
+spec fn are_changes_in(changes: [Change], pieces: [Piece]) -> Bool {
+  changes.size == change_count(pieces)
+    and (every k in 0..changes.size {
+      previous_end(changes, k) <= changes[k].first < changes[k].next <= pieces.size
+        and change_count(pieces[..changes[k].first]) == k
+        and change_count(pieces[..changes[k].first + 1]) == k + 1
+        and change_count(pieces[..changes[k].next]) == k + 1
+        and is_unmarked(pieces, previous_end(changes, k), changes[k].first)
     })
-    and is_unmarked(pieces, group_start(groups, groups.size), pieces.size)
+    and is_unmarked(pieces, previous_end(changes, changes.size), pieces.size)
 }
 
-// Where the group before this one ends.
-pub spec fn group_start(groups: [Group], k: Int) -> Int {
-  if k == 0 { 0 } else { groups[k - 1].next }
+// Where the change before this one ends.
+pub spec fn previous_end(changes: [Change], k: Int) -> Int {
+  if k == 0 { 0 } else { changes[k - 1].next }
 }
 
 spec fn is_unmarked(pieces: [Piece], first: Int, next: Int) -> Bool {
-  every i in first..next { pieces[i].change == :kept }
+  every i in first..next { pieces[i].kind == :kept }
 }
 
 // In one draft's text, no piece's word runs into another's.
-pub spec fn keeps_words_apart(pieces: [Piece], skipped: Change) -> Bool {
+pub spec fn keeps_words_apart(pieces: [Piece], skipped: PieceKind) -> Bool {
   words_of(text_without(pieces, skipped)).size == words_left(pieces, skipped)
 }
 
-spec fn words_left(pieces: [Piece], skipped: Change) -> Int {
+spec fn words_left(pieces: [Piece], skipped: PieceKind) -> Int {
   words_in(pieces, :kept) + words_in(pieces, if skipped == :deleted { :inserted } else { :deleted })
 }
 
@@ -40,24 +40,24 @@ pub proof fn count_grows(pieces: [Piece], earlier: Int, later: Int) {
   if earlier < later { count_grows(pieces, earlier, later - 1) }
 }
 
-// From the end of one group to the end of the next, one decision holds.
-proof fn takes_group(pieces: [Piece], groups: [Group], accepted: [Bool], k: Int, end: Int) {
-  require are_groups(groups, pieces), accepted.size == groups.size, 0 <= k <= groups.size
-  require group_start(groups, k)
+// From the end of one change to the end of the next, one decision holds.
+proof fn takes_change(pieces: [Piece], changes: [Change], accepted: [Bool], k: Int, end: Int) {
+  require are_changes_in(changes, pieces), accepted.size == changes.size, 0 <= k <= changes.size
+  require previous_end(changes, k)
     <= end
-    <= if k == groups.size { pieces.size } else { groups[k].next }
+    <= if k == changes.size { pieces.size } else { changes[k].next }
   decreases end
 
-  spec start = group_start(groups, k)
-  spec skipped = dropped(k == groups.size or accepted[k])
+  spec start = previous_end(changes, k)
+  spec skipped = dropped(k == changes.size or accepted[k])
   claim text_of(chosen(pieces[..end], accepted))
     == text_of(chosen(pieces[..start], accepted)) + text_without(pieces[start..end], skipped)
 
   if start < end {
-    takes_group(pieces, groups, accepted, k, end - 1)
-    if pieces[end - 1].change != :kept {
-      count_grows(pieces, groups[k].first + 1, end)
-      count_grows(pieces, end, groups[k].next)
+    takes_change(pieces, changes, accepted, k, end - 1)
+    if pieces[end - 1].kind != :kept {
+      count_grows(pieces, changes[k].first + 1, end)
+      count_grows(pieces, end, changes[k].next)
     }
   }
 }
@@ -85,13 +85,13 @@ proof fn counts_joined(a: [u8], b: [u8]) {
 }
 
 // Joining pieces can only lose words, so if none is lost in all, none is lost at any join.
-proof fn last_piece_is_apart(pieces: [Piece], skipped: Change) {
+proof fn last_piece_is_apart(pieces: [Piece], skipped: PieceKind) {
   require skipped != :kept
   claim words_of(text_without(pieces, skipped)).size <= words_left(pieces, skipped)
   claim if keeps_words_apart(pieces, skipped) and pieces.last() is some(last) {
     earlier = pieces[..pieces.size - 1]
     keeps_words_apart(earlier, skipped)
-      and (last.change == skipped or not touches(text_without(earlier, skipped), last.text))
+      and (last.kind == skipped or not touches(text_without(earlier, skipped), last.text))
   }
 
   if pieces.last() is some(last) {

@@ -2,7 +2,7 @@
 part of listing
 
 // The reader is past the line's number, and isn't halfway through an escape.
-spec fn is_in_line(list: [u8], inside: Change) -> Bool {
+spec fn is_in_line(list: [u8], inside: PieceKind) -> Bool {
   reading = read_list(list)
   reading.inside == inside
     and not reading.is_in_number
@@ -15,8 +15,8 @@ spec fn ListReading.has_found(self, lines: Int, number: [u8], marks: [ListedMark
 }
 
 spec fn as_listed(piece: Piece, number: [u8]) -> [ListedMark] {
-  if piece.change == :kept { return [] }
-  [ListedMark { number, change: piece.change, text: piece.text }]
+  if piece.kind == :kept { return [] }
+  [ListedMark { number, kind: piece.kind, text: piece.text }]
 }
 
 proof fn reads_pair(list: [u8], pair: [u8; 2]) {
@@ -44,7 +44,7 @@ proof fn reads_plain_text(list: [u8], text: [u8]) {
 
 // The text between the changes can be left out of the list.
 proof fn has_no_marks(pieces: [Piece], first: Int, next: Int, bom_count: Int) {
-  require 0 <= first <= next <= pieces.size, every i in first..next { pieces[i].change == :kept }
+  require 0 <= first <= next <= pieces.size, every i in first..next { pieces[i].kind == :kept }
   decreases next
   claim numbered_marks(pieces[..next], bom_count) == numbered_marks(pieces[..first], bom_count)
 

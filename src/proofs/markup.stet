@@ -16,7 +16,7 @@ spec fn escaped_byte(out: [u8], byte: u8) -> [u8] {
 
 // The bytes that marked_up appends to `out` for one piece.
 spec fn written_piece(out: [u8], piece: Piece) -> [u8] {
-  around = marks(piece.change) else return escaped(out, piece.text)
+  around = marks(piece.kind) else return escaped(out, piece.text)
   around.open + escaped(out + around.open, piece.text) + around.close
 }
 
@@ -26,80 +26,80 @@ spec fn written(pieces: [Piece]) -> [u8] {
   earlier + written_piece(earlier, last)
 }
 
-spec fn forms_mark(out: [u8], rest: [u8], inside: Change) -> Bool {
+spec fn forms_mark(out: [u8], rest: [u8], inside: PieceKind) -> Bool {
   out.size > 0 and rest.size > 0 and after_mark(inside, out[out.size - 1], rest[0]) is not none
 }
 
-spec fn visible(text: [u8], skipped: Change, inside: Change) -> [u8] {
+spec fn visible(text: [u8], skipped: PieceKind, inside: PieceKind) -> [u8] {
   if inside == skipped { [] } else { text }
 }
 
 // What marked_text finds of a piece.
-spec fn spaced(piece: Piece, change: Change) -> [u8] {
-  if piece.change == change { piece.text + [' '] } else { [] }
+spec fn spaced(piece: Piece, kind: PieceKind) -> [u8] {
+  if piece.kind == kind { piece.text + [' '] } else { [] }
 }
 
-spec fn all_spaced(pieces: [Piece], change: Change) -> [u8] {
+spec fn all_spaced(pieces: [Piece], kind: PieceKind) -> [u8] {
   last = pieces.last() else return []
-  all_spaced(pieces[..pieces.size - 1], change) + spaced(last, change)
+  all_spaced(pieces[..pieces.size - 1], kind) + spaced(last, kind)
 }
 
-proof fn reads_text(out: [u8], text: [u8], rest: [u8], change: Change, inside: Change) {
+proof fn reads_text(out: [u8], text: [u8], rest: [u8], kind: PieceKind, inside: PieceKind) {
   require not forms_mark(out + escaped(out, text), rest, inside)
   claim not forms_mark(out, escaped(out, text) + rest, inside)
-  claim read_back(escaped(out, text) + rest, change, inside)
-    == visible(text, change, inside) + read_back(rest, change, inside)
-  claim marked_text(escaped(out, text) + rest, change, inside)
-    == (if inside == change { text } else { [] }) + marked_text(rest, change, inside)
+  claim read_back(escaped(out, text) + rest, kind, inside)
+    == visible(text, kind, inside) + read_back(rest, kind, inside)
+  claim marked_text(escaped(out, text) + rest, kind, inside)
+    == (if inside == kind { text } else { [] }) + marked_text(rest, kind, inside)
 
   if text.last() is some(byte) {
     earlier = text[..text.size - 1]
     so_far = out + escaped(out, earlier)
-    reads_text(out, earlier, escaped_byte(so_far, byte) + rest, change, inside)
+    reads_text(out, earlier, escaped_byte(so_far, byte) + rest, kind, inside)
   }
 }
 
-proof fn reads_piece(out: [u8], piece: Piece, rest: [u8], change: Change) {
+proof fn reads_piece(out: [u8], piece: Piece, rest: [u8], kind: PieceKind) {
   require not forms_mark(out + written_piece(out, piece), rest, :kept)
   claim not forms_mark(out, written_piece(out, piece) + rest, :kept)
-  claim read_back(written_piece(out, piece) + rest, change, :kept)
-    == visible(piece.text, change, piece.change) + read_back(rest, change, :kept)
-  claim if change != :kept {
-    marked_text(written_piece(out, piece) + rest, change, :kept)
-      == spaced(piece, change) + marked_text(rest, change, :kept)
+  claim read_back(written_piece(out, piece) + rest, kind, :kept)
+    == visible(piece.text, kind, piece.kind) + read_back(rest, kind, :kept)
+  claim if kind != :kept {
+    marked_text(written_piece(out, piece) + rest, kind, :kept)
+      == spaced(piece, kind) + marked_text(rest, kind, :kept)
   }
 
-  if marks(piece.change) is some(around) {
-    reads_text(out + around.open, piece.text, around.close + rest, change, piece.change)
+  if marks(piece.kind) is some(around) {
+    reads_text(out + around.open, piece.text, around.close + rest, kind, piece.kind)
   } else {
-    reads_text(out, piece.text, rest, change, :kept)
+    reads_text(out, piece.text, rest, kind, :kept)
   }
 }
 
-proof fn reads_pieces(pieces: [Piece], rest: [u8], change: Change) {
+proof fn reads_pieces(pieces: [Piece], rest: [u8], kind: PieceKind) {
   require not forms_mark(written(pieces), rest, :kept)
-  claim read_back(written(pieces) + rest, change, :kept)
-    == text_without(pieces, change) + read_back(rest, change, :kept)
-  claim if change != :kept {
-    marked_text(written(pieces) + rest, change, :kept)
-      == all_spaced(pieces, change) + marked_text(rest, change, :kept)
+  claim read_back(written(pieces) + rest, kind, :kept)
+    == text_without(pieces, kind) + read_back(rest, kind, :kept)
+  claim if kind != :kept {
+    marked_text(written(pieces) + rest, kind, :kept)
+      == all_spaced(pieces, kind) + marked_text(rest, kind, :kept)
   }
 
   if pieces.last() is some(last) {
     earlier = pieces[..pieces.size - 1]
-    reads_piece(written(earlier), last, rest, change)
-    reads_pieces(earlier, written_piece(written(earlier), last) + rest, change)
+    reads_piece(written(earlier), last, rest, kind)
+    reads_pieces(earlier, written_piece(written(earlier), last) + rest, kind)
   }
 }
 
-proof fn counts_pieces(pieces: [Piece], change: Change) {
-  spec text = all_spaced(pieces, change)
-  claim words_of(text).size == words_in(pieces, change)
+proof fn counts_pieces(pieces: [Piece], kind: PieceKind) {
+  spec text = all_spaced(pieces, kind)
+  claim words_of(text).size == words_in(pieces, kind)
   claim text.size == 0 or text[text.size - 1] == ' '
 
   if pieces.last() is some(last) {
     earlier = pieces[..pieces.size - 1]
-    counts_pieces(earlier, change)
-    words_join(all_spaced(earlier, change), spaced(last, change))
+    counts_pieces(earlier, kind)
+    words_join(all_spaced(earlier, kind), spaced(last, kind))
   }
 }

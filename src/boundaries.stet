@@ -1,5 +1,6 @@
 // Judges how strong the break between two words is, so that an edit can be moved to a good one.
 import ./draft { Draft }
+import ./lines { intended_line_breaks }
 
 // A line break counts for little, since wrapped text has them in the middle of phrases.
 pub table Boundary | strength: u8 {
@@ -19,7 +20,7 @@ pub fn boundaries(draft: Draft) -> List<Boundary> {
 }
 
 fn boundary_before(draft: Draft, position: Size) -> Boundary {
-  breaks = line_breaks(draft.spacing(position))
+  breaks = intended_line_breaks(draft.spacing(position))
   if breaks >= 2 { return :paragraph }
 
   bare = without_closers(draft.word(position - 1))
@@ -34,28 +35,6 @@ fn boundary_before(draft: Draft, position: Size) -> Boundary {
   if ends_with_any(bare, clause_ends) { :clause } else if breaks == 1 { :line } else { :word }
 }
 
-// A line ends in LF, CR LF or CR. A doubled CR before an LF is still one ending.
-fn line_breaks(spacing: [u8]) -> Size {
-  ending: u8 = if spacing.has('\n') { '\n' } else { '\r' }
-  spacing.count(byte => byte == ending)
-}
-
-// A line ends at LF, CR LF or CR.
-pub fn line_ends(text: [u8]) -> Size {
-  var count: Size = 0
-  for at, byte in text {
-    if byte == '\n' or (byte == '\r' and text.get(at + 1) != '\n') { count += 1 }
-  }
-
-  count
-}
-
-// Whether both spacings are paragraph breaks, or neither is. Where CRs and LFs are mixed, the two
-// ways of counting lines can differ, and so can editors, so it has to be true by both.
-pub fn break_alike(a: [u8], b: [u8]) -> Bool {
-  (line_breaks(a) >= 2) == (line_breaks(b) >= 2) and (line_ends(a) >= 2) == (line_ends(b) >= 2)
-}
-
 const sentence_ends: List<Text> = [".", "!", "?", "…"]
 const clause_ends: List<Text> = [",", ";", ":", "—", "–"]
 
@@ -66,7 +45,7 @@ fn ends_with_any(word: [u8], endings: [Text]) -> Bool {
 // A longer number is more likely a year that ends a sentence, on a line that was wrapped.
 fn is_list_number(draft: Draft, position: Size) -> Bool {
   draft.word(position) is ['0'..='9', '.'] | ['0'..='9', '0'..='9', '.']
-    and (position == 0 or line_breaks(draft.spacing(position)) > 0)
+    and (position == 0 or intended_line_breaks(draft.spacing(position)) > 0)
 }
 
 const openers: List<Text> = [`"`, "'", "(", "[", "*", "_", "“", "‘", "„", "‚", "«", "»", "‹", "›"]

@@ -41,12 +41,6 @@ test "a closing quote that's set off by a space is seen to start the next senten
   expect boundaries(Draft.split("« Oui. » Il")) == [:paragraph, :word, :sentence, :word, :paragraph]
 }
 
-test line_ends {
-  "a\nb\r\nc\rd" => 3
-  "\r\r\n\n\r"   => 4
-  "\x0b\x0c"     => 0
-}
-
 const phrases: List<Text> = [
   "the dog", "so, we", "etc. and", "1.5 times", "Dr. Jones", "Gen. Smith", "Sen. Lee", "J. Smith",
   "J.R.R. Tolkien", "U.S. Army", "e.g. Paris", "Fig. A", "No. 5", "vol. 2", "Sept. 11", "a[1] B",

@@ -2,9 +2,9 @@
 part proofs/edits
 
 import ./alignment { Alignment, is_selection, run_in_gap }
-import ./boundaries { break_alike }
 import ./draft { Draft, has_its_words, spacing_is_blank, word_is_whole }
 import ./ends { common_head, common_tail }
+import ./lines { agree_on_paragraph_break }
 import ./words {
   is_all_spacing, is_blank, is_set_apart, is_spacing, padding_adds_no_words, spacing_has_no_words,
   words_join_around, words_of,
@@ -207,5 +207,5 @@ fn alters_break(shown: GapEdit, old_gap: GapText, new_gap: GapText) -> Bool {
   tail = new_gap.text[new_gap.text.size - shown.tail..]
   rejected = concat([new_gap.text[..shown.head], shown.deleted, tail])
   end = if rejected.find_last_where(byte => not is_spacing(byte)) is some(at) { at + 1 } else { 0 }
-  not break_alike(rejected[end..], old_gap.last_spacing)
+  not agree_on_paragraph_break(rejected[end..], old_gap.last_spacing)
 }

@@ -1,10 +1,10 @@
 // Lists the changes: `2. line 14 (was 12): It was [-late.-]{+early.+} We went home`.
 part proofs/listing
 
-import ./boundaries { line_ends }
 import ./changes { Changes, change_count, count_grows, previous_end }
 import ./draft { Draft }
 import ./edits { PieceKind, Piece }
+import ./lines { literal_line_ends }
 import ./markup { add_escaped, after_mark, marks }
 import ./words { first_words, is_spacing, last_words, word_count }
 
@@ -251,7 +251,7 @@ fn line_numbers(changes: Changes, draft: Draft, own: PieceKind) -> List<Size> {
 
     done = change.first
     if (draft.words.get(words_done) else draft.words.last()) is some(word) {
-      line += line_ends(draft.text[offset..word.start])
+      line += literal_line_ends(draft.text[offset..word.start])
       offset = word.start
     }
 

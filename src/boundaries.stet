@@ -113,10 +113,15 @@ fn without_footnote(word: [u8]) -> [u8]? {
   }
 }
 
-// The ones that a name or a number often follows, which would look like a new sentence.
-const abbreviations: List<Text> = [
+// The abbreviations are those that a name or a number often follows, which would look like a new
+// sentence. These always count.
+const plain_abbreviations: List<Text> = ["p.", "pp.", "vs.", "cf."]
+
+// These count with a capital, or before a number. Otherwise they may be a word or a unit, as in
+// `5 ms.`
+const titles: List<Text> = [
   "Mr.", "Mrs.", "Ms.", "Dr.", "Prof.", "St.", "Mt.", "Gen.", "Col.", "Capt.", "Lt.", "Sgt.",
-  "Gov.", "Sen.", "Rep.", "Rev.", "Hon.", "Fig.", "p.", "pp.", "vs.", "cf.",
+  "Gov.", "Sen.", "Rep.", "Rev.", "Hon.", "Fig.",
 ]
 
 // These only count before a number, since some are words too.
@@ -126,14 +131,13 @@ const abbreviations_before_numbers: List<Text> = [
 ]
 
 fn is_abbreviation(word: [u8], precedes_number: Bool) -> Bool {
-  if is_initials(word) { return true }
-
-  listed = abbreviations.first_where(each => word.equals_no_case_ascii(each))
-    else return precedes_number and is_among(word, abbreviations_before_numbers)
-
-  // In lower case, a title may be a word or a unit, as in `5 ms.`
-  precedes_number or listed[0] is 'a'..='z' or word.any(byte => byte is 'A'..='Z')
+  is_initials(word)
+    or is_among(word, plain_abbreviations)
+    or (is_among(word, titles) and (has_capital(word) or precedes_number))
+    or (precedes_number and is_among(word, abbreviations_before_numbers))
 }
+
+fn has_capital(word: [u8]) -> Bool { word.any(byte => byte is 'A'..='Z') }
 
 // One capital, as in `J.`, or several letters of either case, as in `U.S.` and `e.g.`
 fn is_initials(word: [u8]) -> Bool {

@@ -25,7 +25,7 @@ test first_boundary {
 fn ends_sentence(text: Str) -> Bool { first_boundary(text) == :sentence }
 
 test "an abbreviation that's listed with a capital needs a number after it in lower case" {
-  for listed in abbreviations {
+  for listed in plain_abbreviations + titles {
     expect not ends_sentence("{listed} The") and not ends_sentence("{listed.upper_ascii()} The")
     expect not ends_sentence("{listed.lower_ascii()} 3")
     expect ends_sentence("{listed.lower_ascii()} The") == (listed[0] is 'A'..='Z')

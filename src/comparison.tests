@@ -4,7 +4,7 @@ import ./changes { Changes }
 import ./edits { PieceKind }
 import ./markup { marked_up }
 import ./old_comparer { OldComparer }
-import ./samples { Fragment, joined, reading, word_list }
+import ./samples { Fragment, all_lists, joined, reading, word_list }
 
 fn marked(before: Str, after: Str, marking: Marking = :all_changes) -> Text {
   marked_up(compare(Draft.split(before), Draft.split(after), marking).pieces).utf8_lossy()
@@ -460,21 +460,10 @@ test "the marks hold as many words as the old comparer changes, and both drafts 
   check_markup(joined(xs), joined(ys), marking)
 }
 
-// Every text of up to `max_size` bytes that's made of these.
-fn all_texts(bytes: Str, max_size: Size) -> List<List<u8>> {
-  var texts: List<List<u8>> = [[]], next = 0
-  while texts[next].size < max_size {
-    for byte in bytes.bytes { texts.push(texts[next] + [byte]) }
-    next += 1
-  }
-
-  texts
-}
-
 test "so they do for every short gap, at a draft's ends and between two words" {
   (marking, start, end) = (each(Marking.all), each("", "a"), each("", "b"))
-  for old_gap in all_texts("x \n", 3) {
-    for new_gap in all_texts("y \n", 3) {
+  for old_gap in all_lists("x \n".bytes, 3) {
+    for new_gap in all_lists("y \n".bytes, 3) {
       check_markup(concat([start, old_gap, end]), concat([start, new_gap, end]), marking)
     }
   }

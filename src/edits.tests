@@ -25,7 +25,7 @@ test described {
   "a\n", "a"           => "kept(a) deleted(\n)"
 }
 
-fn words_in(found: [Piece], kind: PieceKind) -> Int {
+fn count_words(found: [Piece], kind: PieceKind) -> Int {
   found.sum(piece => if piece.kind == kind { Draft.split(piece.text).words.size } else { 0 })
 }
 
@@ -47,9 +47,9 @@ test "the edits turn the first draft into the second, and hold just the changed 
   }
 
   expect unread.is_empty() and applied == after_text
-  expect words_in(found, :kept) == alignment.before.size
-  expect words_in(found, :deleted) == before.words.size - alignment.before.size
-  expect words_in(found, :inserted) == after.words.size - alignment.after.size
+  expect count_words(found, :kept) == alignment.before.size
+  expect count_words(found, :deleted) == before.words.size - alignment.before.size
+  expect count_words(found, :inserted) == after.words.size - alignment.after.size
 }
 
 test "without spacing changes, the words and the second draft are as they were" (

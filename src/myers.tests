@@ -1,5 +1,6 @@
 import random
 import ./old_comparer { OldComparer }
+import ./samples { all_lists }
 
 fn as_text(words: [WordId]) -> Text { words.map(word => "w{word}").join(" ") }
 
@@ -28,18 +29,8 @@ test "the two methods may pick different words" {
   expect OldComparer.compare("a b b", "b").deleted == [0, 2]
 }
 
-fn all_lists(vocabulary: WordId, max_size: Size) -> List<List<WordId>> {
-  var lists: List<List<WordId>> = [[]], next = 0
-  while lists[next].size < max_size {
-    for word in 0..vocabulary { lists.push(lists[next] + [word]) }
-    next += 1
-  }
-
-  lists
-}
-
 test "it agrees with the old table on every pair of short lists" {
-  lists = each(all_lists(2, 6), all_lists(3, 4))
+  lists = each(all_lists<WordId>([0, 1], 6), all_lists<WordId>([0, 1, 2], 4))
   for before in lists {
     for after in lists { expect is_a_best_alignment(before, after) }
   }

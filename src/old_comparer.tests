@@ -1,4 +1,4 @@
-fn words_of(text: [u8]) -> List<List<u8>> {
+fn split_words(text: [u8]) -> List<List<u8>> {
   OldComparer.split(text).map(span => copy text[span.start..span.end])
 }
 
@@ -12,7 +12,7 @@ test "words are the runs between ASCII white space" {
 test "every other byte is part of a word, even a zero or one that isn't UTF-8" {
   for code in 0..256 {
     text = [u8('a'), u8(code), 'b']
-    expect words_of(text).size == if code is 9..=13 | 32 { 2 } else { 1 }
+    expect split_words(text).size == if code is 9..=13 | 32 { 2 } else { 1 }
   }
 }
 
@@ -28,7 +28,7 @@ test "the table finds the changed words" {
 type Word = a | b | ab
 
 fn words_left(text: Str, changed: [Size]) -> List<List<u8>> {
-  var left = words_of(text)
+  var left = split_words(text)
   for position in reverse changed { _ = left.remove(position) }
   left
 }

@@ -25,6 +25,17 @@ const pound_in_latin_1: [u8] = [0xa3]
 
 pub fn joined(fragments: [Fragment]) -> List<u8> { fragments.flat_map(fragment => fragment.bytes) }
 
+// Every list of up to `max_size` of these items.
+pub fn all_lists<T: Copy>(items: [T], max_size: Size) -> List<List<T>> {
+  var lists: List<List<T>> = [[]], next = 0
+  while lists[next].size < max_size {
+    for item in items { lists.push(lists[next] + [item]) }
+    next += 1
+  }
+
+  lists
+}
+
 // Splits a text without the program's splitter.
 pub fn word_list(text: [u8]) -> List<List<u8>> {
   parts = text.split_where(byte => " \t\n\x0b\x0c\r".bytes.has(byte))

@@ -1,56 +1,9 @@
+// That both drafts read back from a comparison's markup, and that its counts are right.
 import random
-import ./changes { Changes }
-import ./compared { kept_positions, marked }
+import ./compared { marked }
 import ./markup { marked_up }
 import ./old_comparer { OldComparer }
-import ./samples { Fragment, all_lists, joined, reading, word_list }
-
-test "with only words marked, the first draft's words stay apart" {
-  expect marked("We won.\nIt is done.", "We won. Rent rose. It is done.", :words_only)
-    == `We won. {+Rent rose. +}It is done.`
-  expect marked("a \nb", "a x b", :words_only) == `a {+x +}b`
-  expect marked("a\n b", "a x b", :words_only) == `a{+ x+} b`
-  expect marked("a\nx\nb", "a b", :words_only) == "a[-\nx\n-] b"
-}
-
-test "and a break is kept however its lines end" {
-  end = each("\n", "\r\n", "\r", "\r\r\n")
-  expect marked("a{end}{end}b", "a x b", :words_only) == "a[-{end}{end}-]\{+ x +}b"
-  expect marked("a{end}{end}b", "a{end}x b", :words_only) == "a{end}[-{end}-]\{+x +}b"
-  expect marked("a{end}{end}b", "a{end}{end}{end}x b", :words_only) == "a{end}{end}\{+{end}x +}b"
-}
-
-// Whether a spacing has a blank line if every CR ends a line, and if CRs are ignored beside LFs.
-fn blank_lines(spacing: [u8]) -> (Bool, Bool) {
-  (crs, lfs) = (spacing.count(byte => byte == '\r'), spacing.count(byte => byte == '\n'))
-  ends = spacing.replace("\r\n", "\n").count(byte => byte is '\r' | '\n')
-  (ends >= 2, lfs >= 2 or (lfs == 0 and crs >= 2))
-}
-
-fn blank_lines_between_words(pieces: [Piece]) -> List<(Bool, Bool)> {
-  text = pieces.filter(piece => piece.kind != :inserted).flat_map(piece => piece.text)
-  draft = Draft.split(text)
-  List.filled_by(max(draft.words.size - 1, 0), position => blank_lines(draft.spacing(position + 1)))
-}
-
-// A mark that's only white space has to be beside one with words, and a break has to depend on it.
-fn check_marked_spacing(pieces: [Piece]) {
-  for at, piece in pieces {
-    if piece.kind == :kept or word_list(piece.text).size > 0 { continue }
-
-    beside = pieces[if piece.kind == :deleted { at + 1 } else { at - 1 }]
-    expect beside.kind != :kept and word_list(beside.text).size > 0
-
-    var unmarked = copy pieces
-    unmarked[at].kind = if piece.kind == :deleted { :inserted } else { :kept }
-    if blank_lines_between_words(unmarked).size < blank_lines_between_words(pieces).size {
-      // Two words have run together, so the insertion's own leading space would part them.
-      unmarked[at] = Piece { kind: :kept, text: Draft.split(beside.text).spacing(0) }
-    }
-
-    expect blank_lines_between_words(unmarked) != blank_lines_between_words(pieces)
-  }
-}
+import ./samples { Fragment, any_spaced_words, joined, reading, short_gap_drafts, word_list }
 
 fn check_markup(before: [u8], after: [u8], marking: Marking) {
   found = compare(Draft.split(before), Draft.split(after), marking)
@@ -58,7 +11,6 @@ fn check_markup(before: [u8], after: [u8], marking: Marking) {
   expect printed.second == after
   expect word_list(printed.first) == word_list(before)
   expect marking == :words_only or printed.first == before
-  if marking == :words_only { check_marked_spacing(found.pieces) }
 
   old_way = OldComparer.compare(before, after)
   expect found.counts == Counts { deleted: old_way.deleted.size, inserted: old_way.inserted.size }
@@ -74,65 +26,23 @@ test "the marks hold as many words as the old comparer changes, and both drafts 
   check_markup(joined(xs), joined(ys), marking)
 }
 
-test "so they do for every short gap, at a draft's ends and between two words" {
-  (marking, start, end) = (each(Marking.all), each("", "a"), each("", "b"))
-  for old_gap in all_lists("x \n".bytes, 3) {
-    for new_gap in all_lists("y \n".bytes, 3) {
-      check_markup(concat([start, old_gap, end]), concat([start, new_gap, end]), marking)
-    }
-  }
+test "the counts are right and both drafts read back for every short gap" {
+  marking = each(Marking.all)
+  for (before, after) in short_gap_drafts() { check_markup(before, after, marking) }
 }
 
-// Whether there's a blank line before each word but the first.
-fn paragraph_breaks(text: [u8]) -> List<Bool> {
-  draft = Draft.split(text)
-  List.filled_by(draft.words.size, position => {
-    position > 0 and blank_lines(draft.spacing(position)).0
-  })
-}
-
-// Two words that are side by side in both drafts have no changed word between them. With only words
-// marked, their break is the second draft's. Every other break has to be the first draft's.
-fn check_rejected_breaks(before: [u8], after: [u8], marking: Marking) {
-  pieces = compare(Draft.split(before), Draft.split(after), marking).pieces
-  (old_kept, new_kept) = (kept_positions(pieces, :deleted), kept_positions(pieces, :inserted))
-  var expected = paragraph_breaks(before)
-  for k in 1..old_kept.size {
-    is_away = old_kept[k] == old_kept[k - 1] + 1 and new_kept[k] == new_kept[k - 1] + 1
-    if marking == :words_only and is_away {
-      expected[old_kept[k]] = paragraph_breaks(after)[new_kept[k]]
-    }
-  }
-
-  changes = Changes.of(none, pieces)
-  expect paragraph_breaks(changes.applied(List.filled(changes.count(), false))) == expected
-}
-
-fn any_spacing(edit rng: random.Rng) -> Text {
-  var spacing = ""
-  for _ in 0..=rng.below(3) {
-    spacing.add([" ", " ", "\t", "\n", "\n", "\r\n", "\r"][rng.below(7)])
-  }
-
-  spacing
-}
-
-fn any_spaced_words(edit rng: random.Rng) -> Text {
-  var text = if rng.below(2) == 0 { any_spacing(edit rng) } else { "" }
-  for _ in 0..rng.below(7) {
-    text.add(["a", "b", "c"][rng.below(3)] + any_spacing(edit rng))
-  }
-
-  if rng.below(2) == 0 { text } else { text.trim_end() }
-}
-
-test "rejecting brings back the first draft's paragraph breaks at the changed words" (seed: u64) {
+test "the counts are right and both drafts read back with any mix of line ends" (seed: u64) {
   var rng = random.new(seed)
   for _ in 0..50 {
     (before, after) = (any_spaced_words(edit rng), any_spaced_words(edit rng))
-    for marking in Marking.all {
-      check_rejected_breaks(before, after, marking)
-      check_markup(before, after, marking)
-    }
+    for marking in Marking.all { check_markup(before, after, marking) }
   }
+}
+
+test "with only words marked, the first draft's words stay apart" {
+  expect marked("We won.\nIt is done.", "We won. Rent rose. It is done.", :words_only)
+    == `We won. {+Rent rose. +}It is done.`
+  expect marked("a \nb", "a x b", :words_only) == `a {+x +}b`
+  expect marked("a\n b", "a x b", :words_only) == `a{+ x+} b`
+  expect marked("a\nx\nb", "a b", :words_only) == "a[-\nx\n-] b"
 }

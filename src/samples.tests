@@ -1,3 +1,5 @@
+import random
+
 // Generated text seldom has spaces or repeated words in it, so tests build drafts from these.
 pub table Fragment | bytes: [u8] {
   the              | "The "
@@ -34,6 +36,38 @@ pub fn all_lists<T: Copy>(items: [T], max_size: Size) -> List<List<T>> {
   }
 
   lists
+}
+
+// Every pair of drafts that differ in one short gap, at a draft's ends or between two words.
+pub fn short_gap_drafts() -> List<(List<u8>, List<u8>)> {
+  var drafts = List<(List<u8>, List<u8>)>()
+  for (start, end) in [("", ""), ("a", ""), ("", "b"), ("a", "b")] {
+    for old_gap in all_lists("x \n".bytes, 3) {
+      for new_gap in all_lists("y \n".bytes, 3) {
+        drafts.push((concat([start, old_gap, end]), concat([start, new_gap, end])))
+      }
+    }
+  }
+
+  drafts
+}
+
+pub fn any_spaced_words(edit rng: random.Rng) -> Text {
+  var text = if rng.below(2) == 0 { any_spacing(edit rng) } else { "" }
+  for _ in 0..rng.below(7) {
+    text.add(["a", "b", "c"][rng.below(3)] + any_spacing(edit rng))
+  }
+
+  if rng.below(2) == 0 { text } else { text.trim_end() }
+}
+
+fn any_spacing(edit rng: random.Rng) -> Text {
+  var spacing = ""
+  for _ in 0..=rng.below(3) {
+    spacing.add([" ", " ", "\t", "\n", "\n", "\r\n", "\r"][rng.below(7)])
+  }
+
+  spacing
 }
 
 // Splits a text without the program's splitter.

@@ -14,6 +14,56 @@ fn with_drafts(before: [u8], after: [u8], scene: fn()) {
   })
 }
 
+// The run has to succeed, and print that output and those counts.
+fn check_output(flags: Str, before: Str, after: Str, output: Str, counts: Str) {
+  with_drafts(before, after, () => {
+    expect run_command("{flags} first second")
+      == CommandResult { stdout: output, stderr: "{counts} inserted. The old comparer agrees.\n" }
+  })
+}
+
+// The same, where "BOM" stands for a byte-order mark.
+fn check_output_with_boms(flags: Str, before: Str, after: Str, output: Str, counts: Str) {
+  check_output(flags, with_real_boms(before), with_real_boms(after), with_real_boms(output), counts)
+}
+
+fn with_real_boms(text: Str) -> Text { text.replace("BOM", bom_text) }
+
+const bom_text = "\u{feff}"
+
+// A NUL byte would be refused. The fragments may have more byte-order marks, even at the start.
+fn drawn_file(has_bom: Bool, fragments: [Fragment]) -> List<u8> {
+  concat([
+    if has_bom { bom_text } else { "" },
+    joined(fragments.filter(fragment => fragment != :zero)),
+  ])
+}
+
+fn as_lines(lines: [Str]) -> Text { lines.map(line => "{line}\n").join("") }
+
+fn nul_refusal(name: Str) -> CommandResult {
+  CommandResult {
+    exit_code: 2,
+    stderr: "drafts: \"{name}\": it has a NUL byte, so save it as UTF-8 plain text\n",
+  }
+}
+
+fn not_saved(reason: Str) -> CommandResult {
+  CommandResult { exit_code: 3, stderr: "drafts: can't save the result: \"third\": {reason}\n" }
+}
+
+fn file_names() -> List<Text> { main_host().edit_disk(disk => disk.files.keys().sorted()) }
+
+fn check_usage_error(flags: Str, message: Str) {
+  with_drafts(first_report, second_report, () => {
+    result = run_command("{flags} first second")
+    expect result.exit_code == 2 and result.stdout == ""
+    expect result.stderr.contains(message) and not result.stderr.contains("deleted,")
+  })
+}
+
+// The marked-up text, and the exit codes.
+
 test "it prints the marked-up text and the counts" with scenarios {
   with_drafts("The tenant pays rent.\n", "The landlord pays no rent.\n", () => {
     expect run_command("first second") == CommandResult {
@@ -31,7 +81,7 @@ test "rewrapped lines are marked, unless only words are wanted" with scenarios {
 }
 
 test "a draft's own backslashes and would-be marks are escaped" with scenarios {
-  check_spelled(
+  check_output(
     "",
     "Use [-1, 1] in C:\\old\nand stop.\n",
     "Use [-1, 1] in C:\\new\nand\tstop.\n",
@@ -85,21 +135,14 @@ test "so does a last line that's lost" with scenarios {
   with_drafts("a", "b", () => { expect run_command("first second").exit_code == 3 })
 }
 
-fn refusal(name: Str) -> CommandResult {
-  CommandResult {
-    exit_code: 2,
-    stderr: "drafts: \"{name}\": it has a NUL byte, so save it as UTF-8 plain text\n",
-  }
-}
-
 test "a draft with a NUL byte is refused by name, and the first if both have one" with scenarios {
   flag = each("", "--words-only")
   utf_16 = "The dog sat.\n".bytes.flat_map(byte => [byte, 0])
   with_drafts("The dog ran.\n", utf_16, () => {
     write_file("third", "The dog ran. It was late.\n\x00")
-    expect run_command("{flag} first second") == refusal("second")
-    expect run_command("{flag} third first") == refusal("third")
-    expect run_command("{flag} third second") == refusal("third")
+    expect run_command("{flag} first second") == nul_refusal("second")
+    expect run_command("{flag} third first") == nul_refusal("third")
+    expect run_command("{flag} third second") == nul_refusal("third")
   })
 }
 
@@ -112,17 +155,7 @@ test "every other byte is compared" with scenarios {
   })
 }
 
-const bom_text = "\u{feff}"
-
-// Writes a byte-order mark as "BOM", in the drafts and in the answer.
-fn check_spelled(flag: Str, before: Str, after: Str, markup: Str, counts: Str) {
-  with_drafts(before.replace("BOM", bom_text), after.replace("BOM", bom_text), () => {
-    expect run_command("{flag} first second") == CommandResult {
-      stdout: markup.replace("BOM", bom_text),
-      stderr: "{counts} inserted. The old comparer agrees.\n",
-    }
-  })
-}
+// Byte-order marks.
 
 test "a leading byte-order mark is no part of the first word" with scenarios {
   (before, after, markup, counts) = each(
@@ -137,7 +170,7 @@ test "a leading byte-order mark is no part of the first word" with scenarios {
     ("BOM", "", "[-BOM-]", "0 words deleted, 0"),
     ("BOMBOMa", "a", `[-BOM-][-BOMa-]{+a+}`, "1 word deleted, 1"),
   )
-  check_spelled("", before, after, markup, counts)
+  check_output_with_boms("", before, after, markup, counts)
 }
 
 test "and if only words are wanted, it's shown as the second draft has it" with scenarios {
@@ -152,15 +185,7 @@ test "and if only words are wanted, it's shown as the second draft has it" with 
     ("BOMa", "BOMa", "BOMa", "0 words deleted, 0"),
     ("BOMBOM", "", "[-BOM-]", "1 word deleted, 0"),
   )
-  check_spelled("--words-only", before, after, markup, counts)
-}
-
-// A NUL byte would be refused. The fragments may have more byte-order marks, even at the start.
-fn drawn_file(has_bom: Bool, fragments: [Fragment]) -> List<u8> {
-  concat([
-    if has_bom { bom_text } else { "" },
-    joined(fragments.filter(fragment => fragment != :zero)),
-  ])
+  check_output_with_boms("--words-only", before, after, markup, counts)
 }
 
 test "a leading byte-order mark never changes the counts, or where the edits land" (
@@ -185,11 +210,13 @@ test "a leading byte-order mark never changes the counts, or where the edits lan
   with_drafts(before, after, () => {
     flag = if words_only { "--words-only" } else { "" }
     expect run_command("{flag} first second") == CommandResult {
-      stdout: opening.replace("BOM", bom_text) + marked_up(plain.pieces).utf8_lossy(),
+      stdout: with_real_boms(opening) + marked_up(plain.pieces).utf8_lossy(),
       stderr: summary(plain.counts, :agrees),
     }
   })
 }
+
+// Listing the changes.
 
 const first_report = "Annual report\n\nSales rose by ten percent in the north this year.\n"
   + "Costs fell.\n\nThe board met twice and will meet again in May.\n"
@@ -201,8 +228,6 @@ const second_report = "Annual report\n\nThe year went well.\n\n"
 const first_barn = "The dog\nran to the\nold barn and\nslept there until\ndawn. It rained.\n"
 const second_barn = "The dog ran to the new barn and slept\nthere until dawn.\n"
 
-fn as_lines(lines: [Str]) -> Text { lines.map(line => "{line}\n").join("") }
-
 test "--list numbers the changes, with their lines and excerpts" with scenarios {
   report = as_lines([
     `1. line 3 (was 3): Annual report {+The year went well.\n\n+}Sales rose by`,
@@ -211,11 +236,11 @@ test "--list numbers the changes, with their lines and excerpts" with scenarios 
     `3. line 8 (was 6): Costs fell. The board met [-twice-]{+once+} and will meet`,
     `4. line 8 (was 6): and will meet [-again-]{+soon+} in May.`,
   ])
-  check_spelled("--list", first_report, second_report, report, "4 words deleted, 8")
+  check_output("--list", first_report, second_report, report, "4 words deleted, 8")
 }
 
 test "it lists changes of spacing, and escapes the drafts' own text" with scenarios {
-  check_spelled(
+  check_output(
     "--list",
     "Use [-1, 1] in C:\\new\rand keep\tit as it is\r\nuntil we are done.\n",
     "Use [-1, 1] in C:\\new\rand keep it as it is\nuntil we are done.\nThe end.\n",
@@ -236,7 +261,7 @@ test "it spells out control bytes, so that they can't erase a line" with scenari
     `1. line 1 (was 1): We pay [-10-]{+99+} now\x7f and it is due`,
     `2. line 1 (was 1): and it is due in [-May.-]{+\x1b7\x1b[1A\x1b[2K\x1b8June.+}`,
   ])
-  check_spelled("--list", first_bill, second_bill, list, "2 words deleted, 2")
+  check_output("--list", first_bill, second_bill, list, "2 words deleted, 2")
 }
 
 test "the marked-up text and the resulting draft keep those bytes" with scenarios {
@@ -247,7 +272,7 @@ test "the marked-up text and the resulting draft keep those bytes" with scenario
     ),
     ("--accept 1-2", second_bill),
   )
-  check_spelled(flags, first_bill, second_bill, output, "2 words deleted, 2")
+  check_output(flags, first_bill, second_bill, output, "2 words deleted, 2")
 }
 
 test "with --words-only, it still has the first draft's own lines" with scenarios {
@@ -255,7 +280,7 @@ test "with --words-only, it still has the first draft's own lines" with scenario
     `1. line 1 (was 3): The dog ran to the[-\nold-]{+ new+} barn and slept there until`,
     `2. line 2 (was 5): and slept there until dawn.[- It rained.-]`,
   ])
-  check_spelled("--words-only --list", first_barn, second_barn, barn, "3 words deleted, 1")
+  check_output("--words-only --list", first_barn, second_barn, barn, "3 words deleted, 1")
 }
 
 test "a leading byte-order mark is change 1 if it's marked, and is in no excerpt" with scenarios {
@@ -267,20 +292,26 @@ test "a leading byte-order mark is change 1 if it's marked, and is in no excerpt
     ("--list --words-only", "", "BOM", "1"),
   )
   list = "{start}. line 1 (was 1): [-The-]\{+A+} dog ran.\n"
-  check_spelled(flags, "{before}The dog ran.\n", "{after}A dog ran.\n", list, "1 word deleted, 1")
+  check_output_with_boms(
+    flags,
+    "{before}The dog ran.\n",
+    "{after}A dog ran.\n",
+    list,
+    "1 word deleted, 1",
+  )
 }
 
 test "with no changes, the list is empty" with scenarios {
-  check_spelled(each("--list", "--list --list"), "a b\n", "a b\n", "", "0 words deleted, 0")
+  check_output(each("--list", "--list --list"), "a b\n", "a b\n", "", "0 words deleted, 0")
 }
 
 test "against an empty draft, all of the other is one change on line 1" with scenarios {
   list = as_lines([`1. line 1 (was 1): {+A first line.\n+}`])
-  check_spelled("--list", "", "A first line.\n", list, "0 words deleted, 3")
+  check_output("--list", "", "A first line.\n", list, "0 words deleted, 3")
 }
 
 test "CR CR LF is two lines in the list's numbers, but ends no sentence" with scenarios {
-  check_spelled(
+  check_output(
     "--list",
     "Hi. The\r\r\ndog ran off to the barn.\n",
     "Hi. The\r\r\ncat sat. The\r\r\ndog ran off to the shed.\n",
@@ -303,16 +334,18 @@ test "drafts that are just too long for the old table are listed" with scenarios
   })
 }
 
+// Accepting and rejecting changes.
+
 test "--reject undoes those changes, and --accept the others" with scenarios {
   result = "Annual report\n\nThe year went well.\n\n"
     + "Sales rose by ten percent in the north this year.\n"
     + "Costs fell.\n\nThe board met once and will meet again in May.\n"
   flags = each("--reject 2,4", "--accept 3,1")
-  check_spelled(flags, first_report, second_report, result, "4 words deleted, 8")
+  check_output(flags, first_report, second_report, result, "4 words deleted, 8")
 }
 
 test "a new sentence can be rejected without the edit beside it" with scenarios {
-  check_spelled(
+  check_output(
     "--reject 1",
     "The board of the firm met in May.\n",
     "The new board of the firm is small. The board of the firm first met in May.\n",
@@ -325,11 +358,11 @@ test "a moved sentence is two changes, so rejecting one doubles or loses it" wit
   (moved, other) = ("Costs fell fast.", "The board met in May and voted.")
   (number, draft) = each((1, "{moved} {other} {moved}\n"), (2, "{other}\n"))
   (before, after) = ("{moved} {other}\n", "{other} {moved}\n")
-  check_spelled("--reject {number}", before, after, draft, "3 words deleted, 3")
+  check_output("--reject {number}", before, after, draft, "3 words deleted, 3")
 }
 
 test "the result has no escapes" with scenarios {
-  check_spelled(
+  check_output(
     "--accept 3,1-1,3",
     "Use [-1, 1] for x and keep C:\\old as it is, then stop here.\n",
     "Use [-2, 2] for x and keep C:\\new as it is, then go on.\n",
@@ -341,7 +374,7 @@ test "the result has no escapes" with scenarios {
 test "with --words-only, it has the second draft's unmarked spacing" with scenarios {
   result = "The dog ran to the\nold barn and slept\nthere until dawn.\n"
   flags = "--words-only --reject 1"
-  check_spelled(flags, "BOM{first_barn}", second_barn, result, "3 words deleted, 1")
+  check_output_with_boms(flags, "BOM{first_barn}", second_barn, result, "3 words deleted, 1")
 }
 
 test "rejecting with --words-only neither loses nor invents a paragraph break" with scenarios {
@@ -360,11 +393,11 @@ test "rejecting with --words-only neither loses nor invents a paragraph break" w
       "1 word deleted, 3",
     ),
   )
-  check_spelled("--words-only --reject {numbers}", before, after, before, counts)
+  check_output("--words-only --reject {numbers}", before, after, before, counts)
 }
 
 test "so a paragraph break beside a changed word is marked, but no other" with scenarios {
-  check_spelled(
+  check_output(
     "--words-only",
     "Title\n\nThe dog ran to the\nbarn and slept.\n\nIt rained.\n",
     "Title page The dog ran to the old barn and\nslept. It rained.\n",
@@ -384,7 +417,7 @@ test "a marked byte-order mark is decided by itself" with scenarios {
     // These bytes were part of a word, and nothing is put in front of them.
     ("--words-only --reject 1", "BOMBOMa", "b", "BOMa"),
   )
-  check_spelled(flags, before, after, result, "1 word deleted, 1")
+  check_output_with_boms(flags, before, after, result, "1 word deleted, 1")
 }
 
 test "a number past the last change is refused, with how many there are" with scenarios {
@@ -400,14 +433,6 @@ test "a number past the last change is refused, with how many there are" with sc
       exit_code: 2,
       stderr: "drafts: a number is past the last change: there {how_many}\n",
     }
-  })
-}
-
-fn check_usage_error(flags: Str, message: Str) {
-  with_drafts(first_report, second_report, () => {
-    result = run_command("{flags} first second")
-    expect result.exit_code == 2 and result.stdout == ""
-    expect result.stderr.contains(message) and not result.stderr.contains("deleted,")
   })
 }
 
@@ -427,7 +452,7 @@ test "and --accept or --reject twice" with scenarios {
 }
 
 test "--words-only may still be repeated" with scenarios {
-  check_spelled("--words-only --words-only", "a b", "a\nb", "a\nb", "0 words deleted, 0")
+  check_output("--words-only --words-only", "a b", "a\nb", "a\nb", "0 words deleted, 0")
 }
 
 test "the other refusals and exit codes are the same with any of them" with scenarios {
@@ -435,7 +460,7 @@ test "the other refusals and exit codes are the same with any of them" with scen
   OldComparer.compare.answer_next(ChangedWords { deleted: [], inserted: [] })
   with_drafts("a", "b", () => {
     write_file("third", "\x00")
-    expect run_command("{flags} first third") == refusal("third")
+    expect run_command("{flags} first third") == nul_refusal("third")
     expect run_command("{flags} first second").exit_code == 1
 
     process = start_command("{flags} first second")
@@ -443,6 +468,8 @@ test "the other refusals and exit codes are the same with any of them" with scen
     expect process.wait_for_exit(1m) == 3
   })
 }
+
+// Saving the result.
 
 const first_dog = "The dog ran. It was late.\n"
 const second_dog = "The bird flew. The dog ran. It was early.\n"
@@ -571,12 +598,6 @@ test "--help lists --output, and is printed even with it" with scenarios {
     expect read_file("third") is none
   })
 }
-
-fn not_saved(reason: Str) -> CommandResult {
-  CommandResult { exit_code: 3, stderr: "drafts: can't save the result: \"third\": {reason}\n" }
-}
-
-fn file_names() -> List<Text> { main_host().edit_disk(disk => disk.files.keys().sorted()) }
 
 test "a disk that fills up leaves the earlier file whole, and no stray one" with scenarios {
   (is_there, free_bytes) = (each(false, true), each(0, 10, third_dog.size - 1))

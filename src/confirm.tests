@@ -9,7 +9,7 @@ test fits_old_table {
   1 << 40, 1 << 40 => false
 }
 
-test "both counts have to match" {
+test "the old comparer only agrees if both counts match" {
   before = Draft.split("a b c")
   after = Draft.split("a x y c")
   right = Counts { deleted: 1, inserted: 2 }

@@ -21,7 +21,7 @@ fn accepts(text: Str, spans: [(Size, Size)]) -> Bool {
   are_whole_words(spans.map(((start, end)) => Span { start, end }), text)
 }
 
-test "or if it skips a word, joins two, or cuts one short" {
+test "a splitter's answer is refused if it skips a word, joins two, or cuts one short" {
   expect accepts(" ab c\n", [(1, 3), (4, 5)])
   expect not accepts("a b c", each([(2, 3), (4, 5)], [(0, 1), (4, 5)], [(0, 1), (2, 3)]))
   expect not accepts("a b", [(0, 3)])

@@ -101,7 +101,7 @@ test "if a draft only gains or only loses sentences, each mark holds whole ones"
   }
 }
 
-test "with headings too, no sentence is partly marked" (seed: u64) {
+test "if only sentences and headings are gained or lost, none is partly marked" (seed: u64) {
   var rng = random.new(seed)
   for _ in 0..20 {
     var short = Report {}, long = Report {}

@@ -16,12 +16,12 @@ test "an excerpt has up to five words on each side, and stops short of other mar
     == "1. line 2 (was 2): [-x-]\{+X+} a b c\n2. line 2 (was 2): a b c [-y-]\{+Y+}\n"
 }
 
-test "its words are found across spacing that has changed without a mark" {
+test "an excerpt's words are found across spacing that has changed without a mark" {
   expect list("1\n2\n3\n4\n5\n6 x 1 \n 2\n3\n4\n5\n6", "1 2 3 4 5 6 y 1  \t 2 3 4 5 6", :words_only)
     == "1. line 1 (was 6): 2 3 4 5 6 [-x-]\{+y+} 1 2 3 4 5\n"
 }
 
-test "a line is that of the next word, or else of the last, or else 1" {
+test "a change's line is that of the next word, or else of the last, or else 1" {
   expect list("a\n\nb", "a\n\n\n\nb") == "1. line 5 (was 3): a \{+\\n\\n+}b\n"
   expect list("\na\n\n", "\na\n\nb") == "1. line 4 (was 2): a \{+b+}\n"
   expect list("\n\n", "\n\nb") == "1. line 3 (was 1): \{+b+}\n"
@@ -43,7 +43,7 @@ test on_one_line {
   "[-1, 1] [\n- ", "]-]", `}+` => `[\-1, 1] [ - [-\]-\]-]{+\}++}`
 }
 
-test "every other control byte is written in hex, marked or not, and no other byte is" {
+test "control bytes other than white space are listed in hex, marked or not, and no other byte is" {
   for code in 1..256 {
     byte = u8(code)
     if is_spacing(byte) or byte == '\\' { continue }
@@ -58,7 +58,7 @@ test "every other control byte is written in hex, marked or not, and no other by
   }
 }
 
-test "a draft's own spelling of such a byte is told apart from it" {
+test "a draft's own spelling of a control byte is told apart from that byte" {
   expect on_one_line(`\x1b`, "\\\x1b", "\x1b[-") == `\\x1b[-\\\x1b-]{+\x1b[\-+}`
 }
 

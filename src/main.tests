@@ -64,7 +64,7 @@ fn check_usage_error(flags: Str, message: Str) {
 
 // The marked-up text, and the exit codes.
 
-test "it prints the marked-up text and the counts" with scenarios {
+test "a comparison prints the marked-up text and the counts" with scenarios {
   with_drafts("The tenant pays rent.\n", "The landlord pays no rent.\n", () => {
     expect run_command("first second") == CommandResult {
       stdout: `The [-tenant-]{+landlord+} pays {+no +}rent.` + "\n",
@@ -130,7 +130,7 @@ test "output that's lost exits with 3" with scenarios {
   })
 }
 
-test "so does a last line that's lost" with scenarios {
+test "a last line that's lost exits with 3" with scenarios {
   Stderr.write.answer_next(:failed(:full))
   with_drafts("a", "b", () => { expect run_command("first second").exit_code == 3 })
 }
@@ -146,7 +146,7 @@ test "a draft with a NUL byte is refused by name, and the first if both have one
   })
 }
 
-test "every other byte is compared" with scenarios {
+test "every byte but NUL is compared" with scenarios {
   text = List.filled_by(255, at => u8(at + 1))
   with_drafts(text, text, () => {
     result = run_command("first second")
@@ -173,7 +173,7 @@ test "a leading byte-order mark is no part of the first word" with scenarios {
   check_output_with_boms("", before, after, markup, counts)
 }
 
-test "and if only words are wanted, it's shown as the second draft has it" with scenarios {
+test "with --words-only, a leading byte-order mark is as the second draft has it" with scenarios {
   (before, after, markup, counts) = each(
     ("BOMThe dog ran.\n", "The\ndog sat.\n", "The\ndog [-ran.-]\{+sat.+}\n", "1 word deleted, 1"),
     (
@@ -239,7 +239,7 @@ test "--list numbers the changes, with their lines and excerpts" with scenarios 
   check_output("--list", first_report, second_report, report, "4 words deleted, 8")
 }
 
-test "it lists changes of spacing, and escapes the drafts' own text" with scenarios {
+test "--list shows changes of spacing, and escapes the drafts' own text" with scenarios {
   check_output(
     "--list",
     "Use [-1, 1] in C:\\new\rand keep\tit as it is\r\nuntil we are done.\n",
@@ -256,7 +256,7 @@ test "it lists changes of spacing, and escapes the drafts' own text" with scenar
 const first_bill = "We pay 10 now\x7f and it is due in May.\n"
 const second_bill = "We pay 99 now\x7f and it is due in \x1b7\x1b[1A\x1b[2K\x1b8June.\n"
 
-test "it spells out control bytes, so that they can't erase a line" with scenarios {
+test "--list spells out control bytes, so that they can't erase a line" with scenarios {
   list = as_lines([
     `1. line 1 (was 1): We pay [-10-]{+99+} now\x7f and it is due`,
     `2. line 1 (was 1): and it is due in [-May.-]{+\x1b7\x1b[1A\x1b[2K\x1b8June.+}`,
@@ -264,7 +264,7 @@ test "it spells out control bytes, so that they can't erase a line" with scenari
   check_output("--list", first_bill, second_bill, list, "2 words deleted, 2")
 }
 
-test "the marked-up text and the resulting draft keep those bytes" with scenarios {
+test "the marked-up text and the resulting draft keep their control bytes" with scenarios {
   (flags, output) = each(
     (
       "",
@@ -275,7 +275,7 @@ test "the marked-up text and the resulting draft keep those bytes" with scenario
   check_output(flags, first_bill, second_bill, output, "2 words deleted, 2")
 }
 
-test "with --words-only, it still has the first draft's own lines" with scenarios {
+test "with --words-only, the list has the first draft's own line numbers" with scenarios {
   barn = as_lines([
     `1. line 1 (was 3): The dog ran to the[-\nold-]{+ new+} barn and slept there until`,
     `2. line 2 (was 5): and slept there until dawn.[- It rained.-]`,
@@ -336,7 +336,7 @@ test "drafts that are just too long for the old table are listed" with scenarios
 
 // Accepting and rejecting changes.
 
-test "--reject undoes those changes, and --accept the others" with scenarios {
+test "--reject undoes the changes that it names, and --accept all the others" with scenarios {
   result = "Annual report\n\nThe year went well.\n\n"
     + "Sales rose by ten percent in the north this year.\n"
     + "Costs fell.\n\nThe board met once and will meet again in May.\n"
@@ -361,7 +361,7 @@ test "a moved sentence is two changes, so rejecting one doubles or loses it" wit
   check_output("--reject {number}", before, after, draft, "3 words deleted, 3")
 }
 
-test "the result has no escapes" with scenarios {
+test "a resulting draft has no escapes" with scenarios {
   check_output(
     "--accept 3,1-1,3",
     "Use [-1, 1] for x and keep C:\\old as it is, then stop here.\n",
@@ -371,7 +371,7 @@ test "the result has no escapes" with scenarios {
   )
 }
 
-test "with --words-only, it has the second draft's unmarked spacing" with scenarios {
+test "with --words-only, a resulting draft has the second draft's unmarked spacing" with scenarios {
   result = "The dog ran to the\nold barn and slept\nthere until dawn.\n"
   flags = "--words-only --reject 1"
   check_output_with_boms(flags, "BOM{first_barn}", second_barn, result, "3 words deleted, 1")
@@ -396,7 +396,7 @@ test "rejecting with --words-only neither loses nor invents a paragraph break" w
   check_output("--words-only --reject {numbers}", before, after, before, counts)
 }
 
-test "so a paragraph break beside a changed word is marked, but no other" with scenarios {
+test "--words-only marks a paragraph break beside a changed word, but no other" with scenarios {
   check_output(
     "--words-only",
     "Title\n\nThe dog ran to the\nbarn and slept.\n\nIt rained.\n",
@@ -436,26 +436,27 @@ test "a number past the last change is refused, with how many there are" with sc
   })
 }
 
-test "so are numbers that are empty, malformed, 0 or backwards" with scenarios {
+test "numbers that are empty, malformed, 0 or backwards are refused" with scenarios {
   (option, numbers) = (each("--accept", "--reject"), each("''", "'1, 2'", "-1", "0", "3-2"))
   check_usage_error("{option} {numbers}", "such as 7,2-4")
 }
 
-test "and two of the options" with scenarios {
+test "any two of --list, --accept and --reject together are refused" with scenarios {
   flags = each("--list --accept 1", "--reject 1 --list", "--accept 1 --reject 2")
   check_usage_error(flags, "give just one of --list, --accept and --reject")
 }
 
-test "and --accept or --reject twice" with scenarios {
+test "a repeated --accept or --reject is refused" with scenarios {
   option = each("--accept", "--reject")
   check_usage_error("{option} 1 {option} 1", "{option} was given twice")
 }
 
-test "--words-only may still be repeated" with scenarios {
+test "--words-only may be repeated" with scenarios {
   check_output("--words-only --words-only", "a b", "a\nb", "a\nb", "0 words deleted, 0")
 }
 
-test "the other refusals and exit codes are the same with any of them" with scenarios {
+test "--list, --accept and --reject have the marked-up text's refusals and exit codes"
+    with scenarios {
   flags = each("--list", "--accept 1", "--reject 1")
   OldComparer.compare.answer_next(ChangedWords { deleted: [], inserted: [] })
   with_drafts("a", "b", () => {
@@ -491,7 +492,7 @@ test "--output saves the result, and a mistyped number doesn't lose it" with sce
   })
 }
 
-test "it saves what would have been printed, with the same counts and exit code" (
+test "--output saves what would have been printed, with the same counts and exit code" (
   xs: List<Fragment>,
   ys: List<Fragment>,
   boms: (Bool, Bool),
@@ -520,14 +521,14 @@ test "an empty result gives an empty file" with scenarios {
   })
 }
 
-test "- is a file's name like any other" with scenarios {
+test "--output takes - as a file's name like any other" with scenarios {
   with_drafts(first_dog, second_dog, () => {
     expect run_command("--reject 2 --output - first second") == CommandResult { stderr: dog_counts }
     expect read_file("-") == third_dog
   })
 }
 
-test "no refusal changes the file, or creates it" with scenarios {
+test "no refusal changes or creates the file that --output names" with scenarios {
   is_there = each(false, true)
   (arguments, message) = each(
     ("first second --output", "--output needs a value"),
@@ -582,7 +583,7 @@ test "the result is saved even if the counts differ" with scenarios {
   })
 }
 
-test "or are lost" with scenarios {
+test "the result is saved even if the counts are lost" with scenarios {
   Stderr.write.answer_next(:failed(:full))
   with_drafts("a", "b", () => {
     expect run_command("--output third first second").exit_code == 3
@@ -611,7 +612,7 @@ test "a disk that fills up leaves the earlier file whole, and no stray one" with
   })
 }
 
-test "so does a file that may not be written" with scenarios {
+test "a file that may not be written is left whole, with no stray one" with scenarios {
   with_drafts(first_dog, second_dog, () => {
     write_file("third", earlier_result)
     main_host().edit_disk(disk => { disk.denied = ["third"] })

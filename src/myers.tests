@@ -29,7 +29,7 @@ test "the two methods may pick different words" {
   expect OldComparer.compare("a b b", "b").deleted == [0, 2]
 }
 
-test "it agrees with the old table on every pair of short lists" {
+test "the search agrees with the old table on every pair of short lists" {
   lists = each(all_lists<WordId>([0, 1], 6), all_lists<WordId>([0, 1, 2], 4))
   for before in lists {
     for after in lists { expect is_a_best_alignment(before, after) }
@@ -39,7 +39,7 @@ test "it agrees with the old table on every pair of short lists" {
 type Vocabulary = Int where 1 <= it <= 40
 
 // The sizes are drawn apart, so a search often runs along an edge of the grid.
-test "it agrees with the old table on unrelated lists" (
+test "the search agrees with the old table on unrelated lists" (
   seed: u64,
   vocabulary: Vocabulary,
   before_size: u8,
@@ -51,7 +51,7 @@ test "it agrees with the old table on unrelated lists" (
   expect is_a_best_alignment(before, after)
 }
 
-test "it agrees with the old table on a revised list" (seed: u64, vocabulary: Vocabulary) {
+test "the search agrees with the old table on a revised list" (seed: u64, vocabulary: Vocabulary) {
   var rng = random.new(seed)
   before = List.filled_by(400, _ => WordId(rng.below(vocabulary)))
   var after = List<WordId>()

@@ -9,7 +9,7 @@ test "words are the runs between ASCII white space" {
   expect OldComparer.split(" \t\n\x0b\x0c\r").is_empty()
 }
 
-test "every other byte is part of a word, even a zero or one that isn't UTF-8" {
+test "every byte but white space is part of a word, even a zero or one that isn't UTF-8" {
   for code in 0..256 {
     text = [u8('a'), u8(code), 'b']
     expect split_words(text).size == if code is 9..=13 | 32 { 2 } else { 1 }

@@ -18,7 +18,7 @@ test "two edits meet halfway, if neither can reach the other" {
   }) == Alignment { before: [0, 1, 4, 5], after: [0, 1, 4, 5] }
 }
 
-test "but not inside a sentence that's matched with its copy" {
+test "two edits don't meet inside a sentence that's matched with its copy" {
   apart = Alignment { before: [0, 1, 2, 5], after: [0, 3, 4, 5] }
   expect paired("x\n\nA b. C b. d", "x A y. A b.\n\nd", apart) == apart
 }

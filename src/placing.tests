@@ -11,12 +11,12 @@ test "a new sentence reads as a whole one" {
     == `{+Dr. Smith came. +}Dr. Jones left.`
 }
 
-test "so does a deleted one" {
+test "a deleted sentence reads as a whole one" {
   expect marked("The bird flew. The dog ran.", "The dog ran.") == `[-The bird flew. -]The dog ran.`
 }
 
 // The new sentence starts like the last one, so its mark could also start after that much.
-test "and one with abbreviations, footnotes, list numbers or carriage returns" {
+test "a new sentence is whole despite abbreviations, footnotes, list numbers or carriage returns" {
   (start, new, last) = each(
     ("Hi. ", `"Dr. Smith came." `, `"Dr. Jones left."`),
     ("Hi. ", "The U.S. Navy came. ", "The U.S. Army left."),
@@ -29,7 +29,7 @@ test "and one with abbreviations, footnotes, list numbers or carriage returns" {
   expect marked(start + last, start + new + last) == "{start}\{+{new}+}{last}"
 }
 
-test "and one that ends in a unit, a range of footnotes or a German quote" {
+test "a new sentence is whole if it ends in a unit, a range of footnotes or a German quote" {
   parts = [
     ("Reads took 2 ms. ", "The writes took 5 ms. ", "The test passed.\n\n"),
     ("Costs rose.[1–3] ", "A bird flew.[5–7] ", "A dog ran.\n\n"),
@@ -68,7 +68,7 @@ test "a replaced word is one edit, whichever of its halves was placed first" {
   expect marked("b c a a", "c b c c a") == `{+c +}b c [-a-]{+c+} a`
 }
 
-test "an edit joins another of its own draft to get there, but not a whole sentence" {
+test "to make a replacement, an edit joins another of its own draft, but not a whole sentence" {
   expect marked("Al b d.", "Al c c. Al c. Al b b c.") == `{+Al c c. Al c. +}Al b [-d.-]{+b c.+}`
   expect marked("No way out.", "Go on. No No out.") == `{+Go on. +}No [-way-]{+No+} out.`
   expect marked("No way out.", "No\n\nNo No out.") == "\{+No\n\n+}No [-way-]\{+No+} out."
@@ -83,7 +83,7 @@ test "a new sentence is told apart from an edit to the one beside it" {
     == `It is [-now -]done.[- Lunch is done.-]`
 }
 
-test "even if that keeps other words than the search did" {
+test "a sentence is split from an edit even if that keeps other words than the search did" {
   expect marked("Rent is due in May.\n", "Rent is due by May. The lease ends in June.\n")
     == "Rent is due [-in-]\{+by+} May.\{+ The lease ends in June.+}\n"
   expect marked(
@@ -92,7 +92,7 @@ test "even if that keeps other words than the search did" {
   ) == "[-The new board of the firm is small. -]The board of the firm [-first -]met in May.\n"
 }
 
-test "or the search kept all of the new sentence, as the end of the old one" {
+test "a new sentence is marked even if the search kept all of it, as the end of the old one" {
   expect marked("He said We won.", "He said We nearly won. We won.")
     == `He said We {+nearly +}won.{+ We won.+}`
 }
@@ -103,14 +103,14 @@ test "if either of two sentences could be the new one, it's the one that leaves 
     == `Rent is due [-in-]{+by+} May.{+ Rent is due for the flat in June.+}`
 }
 
-test "the two may have 5,000 words in all" {
+test "a new sentence is split from its edited neighbor if they have up to 5,000 words in all" {
   (count, is_split) = each((4990, true), (4991, false))
   new = "The lease ends {"very ".repeat(count)}in June."
   markup = marked("Rent is due in May.", "Rent is due by May. {new}")
   expect (markup == "Rent is due [-in-]\{+by+} May.\{+ {new}+}") == is_split
 }
 
-test "what's left after that still goes where it's whole sentences" {
+test "what's left of an edit once a sentence is split off goes where it's whole sentences" {
   expect marked("No No.\n\nNo.", "No No Yes\n\nNo. No No.\n\nNo. No.")
     == "\{+No No Yes\n\nNo. +}No No.\n\nNo.\{+ No.+}"
   expect marked("No Yes No. No.", "No Yes. Yes. No No. No. No. No.")
@@ -124,17 +124,17 @@ test "an old sentence isn't picked out of new ones, if it's there itself" {
     == `{+A dog won. +}A won.{+ The cat ran.+}`
 }
 
-test "nor is a heading, which any sentence may start like" {
+test "an old heading isn't picked out of new sentences that start like it" {
   expect marked("Costs\n\nEnd.", "Costs rose.\n\nCosts\n\nCosts vary.\n\nEnd.")
     == "\{+Costs rose.\n\n+}Costs\n\n\{+Costs vary.\n\n+}End."
 }
 
-test "nor is a sentence that's followed by an edited one" {
+test "an old sentence isn't picked out of a new one, even if an edited one follows it" {
   expect marked("We won. We left.", "We nearly won. We won. We then left.")
     == `{+We nearly won. +}We won. We {+then +}left.`
 }
 
-test "that doesn't split an edit in two" {
+test "matching a sentence with its copy doesn't split an edit in two" {
   expect marked("A sat. A dog ran. The end.", "A sat. A sat. A dog ran. A dog ran. The end.")
     == `A sat. {+A sat. A dog ran. +}A dog ran. The end.`
 }

@@ -4,15 +4,11 @@
 The model works from the marked-up text that's printed without those options, and from the files.
 """
 import bisect
-import os
 import random
 import re
-import resource
-import subprocess
 
-MAX_MEGABYTES = 400  # As in long_drafts.py. A child's peak includes this script's own memory.
-MAX_SECONDS = 60  # The longest run takes about one.
-BOM = b"\xef\xbb\xbf"
+from program import BOM, DRAFTS, check_peak_memory, run, write_drafts
+
 MARK = re.compile(rb"\\.|(\[-(?:\\.|[^\\])*?-\]|\{\+(?:\\.|[^\\])*?\+\})", re.DOTALL)
 SPELLINGS = {b"\n": rb"\n", b"\r": rb"\r", b"\t": rb"\t", b"\v": rb"\v", b"\f": rb"\f"}
 
@@ -97,34 +93,25 @@ class Model:
         return bom, texts + [without(self.parts[done:], b"")]
 
 
-def run(*options):
-    command = [os.environ["PROGRAM"], *options, "first", "second"]
-    done = subprocess.run(command, capture_output=True, timeout=MAX_SECONDS)
-    return done.returncode, done.stdout, done.stderr
-
-
 def check(before, after, words_only):
     """Returns how many changes there are."""
-    for path, text in ("first", before), ("second", after):
-        with open(path, "wb") as file:
-            file.write(text)
-
+    write_drafts(before, after)
     flags = ["--words-only"] * words_only
     case = (before[:500], after[:500], flags)
-    code, markup, counts = run(*flags)
+    code, markup, counts = run(*flags, *DRAFTS)
     assert code == 0, case
     model = Model(markup, words_only)
-    assert run(*flags, "--list") == (0, model.listed(before, after), counts), case
+    assert run(*flags, "--list", *DRAFTS) == (0, model.listed(before, after), counts), case
 
-    code, output, message = run(*flags, "--accept", f"1-{model.count + 1}")
+    code, output, message = run(*flags, "--accept", f"1-{model.count + 1}", *DRAFTS)
     assert (code, output) == (2, b"") and f" {model.count:,} change".encode() in message, case
     if model.count == 0:
         return 0
 
     # The same long range many times mustn't take long.
     every = ",".join([f"1-{model.count}"] * 10_000)
-    assert run(*flags, "--accept", every) == (0, after, counts), case
-    code, first, _ = run(*flags, "--reject", every)
+    assert run(*flags, "--accept", every, *DRAFTS) == (0, after, counts), case
+    code, first, _ = run(*flags, "--reject", every, *DRAFTS)
     if words_only:
         first = first.removeprefix(BOM) if after.startswith(BOM) else first
         assert code == 0 and first.split() == before.removeprefix(BOM).split(), case
@@ -136,7 +123,8 @@ def check(before, after, words_only):
     option = rng.choice(["--accept", "--reject"])
     bom, texts = model.applied(set(picks) if option == "--accept" else set(numbers) - set(picks))
     body = b"".join(texts)
-    assert run(*flags, option, ",".join(map(str, picks))) == (0, bom + body, counts), (case, picks)
+    picked = ",".join(map(str, picks))
+    assert run(*flags, option, picked, *DRAFTS) == (0, bom + body, counts), (case, picks)
     assert body.split() == [word for text in texts for word in text.split()], (case, picks)
     return model.count
 
@@ -173,5 +161,4 @@ before, after = b"\r\n".join(lines) + b"\r\n", b"\n".join(revised) + b"\n"
 assert check(before, after, words_only=False) == 100_000
 assert check(before, after, words_only=True) == 999
 
-megabytes = resource.getrusage(resource.RUSAGE_CHILDREN).ru_maxrss // 1024
-assert megabytes < MAX_MEGABYTES, megabytes
+check_peak_memory()

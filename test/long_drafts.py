@@ -4,17 +4,13 @@
 Each run's output is read back into both drafts, and its marked words are counted. Where the old
 table is too large, the fewest edits are known by construction, or worked out here in another way.
 """
-import os
 import random
 import re
-import resource
-import subprocess
 
-MAX_MEGABYTES = 400  # The old table would take 4 TB for a million words.
-MAX_SECONDS = 60  # Each run takes about one.
+from program import BOM, DRAFTS, check_peak_memory, run, write_drafts
+
 AGREES = "The old comparer agrees."
 TOO_LONG = "Not confirmed: the drafts are too long for the old comparer."
-BOM = b"\xef\xbb\xbf"
 
 # The simpler (?:\\.|[^\\])*? takes a gigabyte here, which would count toward each child's peak.
 TEXT = rb"([^\\]*?(?:\\.[^\\]*?)*?)"
@@ -50,29 +46,22 @@ def fewest_edits(before, after):
     return len(before.split()) - kept, len(after.split()) - kept
 
 
-def run_on(before, after, words_only=False):
-    for path, text in ("first", before), ("second", after):
-        with open(path, "wb") as file:
-            file.write(text)
-
-    command = [os.environ["PROGRAM"], "first", "second"] + ["--words-only"] * words_only
-    return subprocess.run(command, capture_output=True, timeout=MAX_SECONDS)
-
-
 def check(name, before, after, verdict, expected_counts=None, words_only=False):
     expected_counts = expected_counts or fewest_edits(before, after)
-    run = run_on(before, after, words_only)
-    assert run.returncode == 0, (name, run.returncode, run.stderr)
-    first = read_back(run.stdout, 1)
+    write_drafts(before, after)
+    flags = ["--words-only"] * words_only
+    code, markup, message = run(*DRAFTS, *flags)
+    assert code == 0, (name, code, message)
+    first = read_back(markup, 1)
     assert first.split() == before.split() if words_only else first == before, name
-    assert read_back(run.stdout, 2) == after, name
+    assert read_back(markup, 2) == after, name
 
-    deleted, inserted = marked_words(run.stdout, 1), marked_words(run.stdout, 2)
+    deleted, inserted = marked_words(markup, 1), marked_words(markup, 2)
     noun = "word" if deleted == 1 else "words"
     summary = f"{deleted:,} {noun} deleted, {inserted:,} inserted. {verdict}\n"
-    assert run.stderr.decode() == summary, (name, run.stderr, summary)
+    assert message.decode() == summary, (name, message, summary)
     assert (deleted, inserted) == expected_counts, (name, deleted, inserted, expected_counts)
-    return run.stdout
+    return markup
 
 
 rng = random.Random(1)
@@ -95,7 +84,10 @@ def long_report():
     markup = check("a long report", before, after, TOO_LONG, (5000, 1500))
     assert len(re.findall(rb"\{\+The new\d+ sentence of a draft\d+\. \+\}", markup)) == 250
     assert len(re.findall(rb"\. \[-The [^.]*\. -\]", markup)) == 250
-    assert run_on(BOM + before, after).stdout == b"[-" + BOM + b"-]" + markup
+
+    write_drafts(BOM + before, after)
+    _, with_bom, _ = run(*DRAFTS)
+    assert with_bom == b"[-" + BOM + b"-]" + markup
 
 
 def tangled_report():
@@ -143,9 +135,10 @@ def awkward_bytes(size):
 
 
 def nul_at_the_very_end():
-    run = run_on(b"a " * 1_000_000, b"a " * 1_000_000 + b"\0")
-    assert (run.returncode, run.stdout) == (2, b""), run.stderr
-    assert b"second" in run.stderr and b"UTF-8 plain text" in run.stderr, run.stderr
+    write_drafts(b"a " * 1_000_000, b"a " * 1_000_000 + b"\0")
+    code, printed, message = run(*DRAFTS)
+    assert (code, printed) == (2, b""), message
+    assert b"second" in message and b"UTF-8 plain text" in message, message
 
 
 long_report()
@@ -162,5 +155,4 @@ check("one word repeated", b"a " * 1_000_000, (b"a " * 999 + b"b ") * 1000, TOO_
 check("one sentence repeated", b"No. " * 500_000, b"No. " * 1_000_000, TOO_LONG, (0, 500_000))
 check("marks in the text", awkward_bytes(20_000), awkward_bytes(20_000), AGREES)
 
-megabytes = resource.getrusage(resource.RUSAGE_CHILDREN).ru_maxrss // 1024
-assert megabytes < MAX_MEGABYTES, megabytes
+check_peak_memory()

@@ -1,14 +1,12 @@
 #!/usr/bin/env python3
 """Runs the built program, $PROGRAM, on names that only a real machine has."""
-import os
-import subprocess
+from program import run
 
 
 def check(names, piped, markup, counts):
-    command = [os.environ["PROGRAM"], *names]
-    run = subprocess.run(command, input=piped, capture_output=True, timeout=60)
+    result = run(*names, input=piped)
     expected = (0, markup, counts + b" inserted. The old comparer agrees.\n")
-    assert (run.returncode, run.stdout, run.stderr) == expected, run
+    assert result == expected, result
 
 
 # One pipe that's named twice is one draft.

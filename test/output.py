@@ -2,17 +2,12 @@
 """Runs the built program, $PROGRAM, with --output on real links, pipes and a large result."""
 import os
 import resource
-import subprocess
 from pathlib import Path
+
+from program import DRAFTS, run, write_drafts
 
 MARKUP = b"[-a-]{+b+}"
 EARLIER = b"An earlier result.\n"
-
-
-def run(*options, **settings):
-    command = [os.environ["PROGRAM"], *options, "first", "second"]
-    done = subprocess.run(command, capture_output=True, timeout=60, **settings)
-    return done.returncode, done.stdout, done.stderr
 
 
 def everything():
@@ -21,12 +16,12 @@ def everything():
 
 def check_saved(name):
     counts = b"1 word deleted, 1 inserted. The old comparer agrees.\n"
-    assert run("--output", name) == (0, b"", counts), name
+    assert run("--output", name, *DRAFTS) == (0, b"", counts), name
 
 
 def check_not_saved(name, exit_code, **settings):
     had = everything()
-    code, printed, message = run("--output", name, **settings)
+    code, printed, message = run("--output", name, *DRAFTS, **settings)
     assert (code, printed) == (exit_code, b""), (name, code, message)
     assert name.encode() in message and b"deleted," not in message, (name, message)
     assert everything() == had, name
@@ -72,18 +67,17 @@ def limit_file_size():
 
 def a_million_words():
     text = b"".join(b"Item %d costs \xa35.\r\n" % number for number in range(250_000))
-    Path("first").write_bytes(text)
-    Path("second").write_bytes(text.replace(b"000 costs", b"000 cost"))
+    write_drafts(text, text.replace(b"000 costs", b"000 cost"))
     Path("third").write_bytes(EARLIER)
     check_not_saved("third", 3, preexec_fn=limit_file_size)
     for options in [], ["--list"], ["--reject", "2-100"], ["--words-only", "--accept", "7"]:
-        code, printed, counts = run(*options)
-        assert code == 0 and run(*options, "--output", "third") == (0, b"", counts), options
+        code, printed, counts = run(*options, *DRAFTS)
+        assert code == 0, options
+        assert run(*options, "--output", "third", *DRAFTS) == (0, b"", counts), options
         assert Path("third").read_bytes() == printed, options
 
 
-Path("first").write_bytes(b"a")
-Path("second").write_bytes(b"b")
+write_drafts(b"a", b"b")
 replaced_files()
 drafts_by_other_names()
 places_that_cannot_be_replaced()

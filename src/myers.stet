@@ -127,6 +127,7 @@ fn halfway_point(a: [WordId], b: [WordId]) -> Point {
 
     // As above, either they were seen to be apart, or the total has the wrong parity.
     prove forward.edits + backward.edits < fewest_edits(a, b) by {
+      // With an even total, searches that had gone far enough would have met.
       if not is_odd { meet_in_time(a, b, forward, backward) }
     }
   }

@@ -155,9 +155,10 @@ proof fn meet_in_time(a: [WordId], b: [WordId], forward: Frontier, backward: Fro
     has_reached(a, b, forward, x, y)
     has_reached(a.reversed(), b.reversed(), backward, a.size - x, b.size - y)
 
-    // Both would have reached that point of a cheapest path, so they wouldn't be apart.
     i = (x - y - forward.low) / 2
     j = (a.size - x - (b.size - y) - backward.low) / 2
+
+    // Both would have reached that point of a cheapest path, so they wouldn't be apart.
     prove overlap(forward, i, backward, j, a.size, b.size)
   }
 }
